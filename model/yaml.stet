@@ -1,0 +1,80 @@
+// Writes matrices as YAML that means the same in versions 1.1 and 1.2 of the format.
+
+import ./matrix { Matrix, Settings, Value }
+
+// YAML needs a "?" before a key that's written with more characters than this.
+const max_implicit_key_size = 1024
+
+const plain_characters =
+  ascii_set_where(c => c is 'a'..='z' | 'A'..='Z' | '0'..='9' | '-' | '_' | '.' | '/' | '+')
+
+// Without quotes, these would be read as Bools or as null.
+const reserved_words: List<Text> = ["y", "n", "yes", "no", "on", "off", "true", "false", "null"]
+
+// Returns one YAML document for each matrix.
+pub fn documents(matrices: [Matrix]) -> Text { matrices.map(each => document(each)).join("---\n") }
+
+pub fn document(matrix: Matrix) -> Text {
+  var out = "matrix:\n"
+  for name, values in matrix.axes {
+    out.add("  {key(name, indent: "  ")}: [{values.map(value => scalar(value)).join(", ")}]\n")
+  }
+
+  add_section(edit out, "exclude", matrix.exclude)
+  add_section(edit out, "include", matrix.include)
+  out
+}
+
+fn add_section(edit out: Text, title: Str, entries: [Settings]) {
+  if entries.is_empty() { return }
+
+  out.add("  {title}:\n")
+  for entry in entries {
+    pairs = entry.map((name, value) => "{key(name, indent: "      ")}: {scalar(value)}")
+    out.add("    - \{{pairs.join(", ")}}\n")
+  }
+}
+
+// Returns what goes before the colon. After a very long name, the colon starts a line of its own.
+pub fn key(name: Str, indent: Str = "") -> Text {
+  written = string(name)
+  if written.size > max_implicit_key_size { "? {written}\n{indent}" } else { written }
+}
+
+pub fn scalar(value: Value) -> Text {
+  match value {
+    :bool(flag) => "{flag}"
+    :int(number) => "{number}"
+    :text(text) => string(text)
+  }
+}
+
+fn string(text: Str) -> Text {
+  if is_plain(text) { return text }
+
+  var out = "\""
+  for c in text.chars {
+    if c is '"' | '\\' {
+      out.add("\\{c}")
+    } else if needs_escape(c) {
+      out.add("\\u{Int(c).hex(4)}")
+    } else {
+      out.push_char(c)
+    }
+  }
+
+  out + "\""
+}
+
+// No number or date starts with a letter, so a text such as 3.10 always gets quotes.
+fn is_plain(text: Str) -> Bool {
+  text.get(0) is some(first)
+    and first.is_letter()
+    and text.bytes.all(byte => plain_characters.has(byte))
+    and not reserved_words.any(word => text.equals_no_case_ascii(word))
+}
+
+// Whether YAML forbids a character, or might read it as a line break or a byte order mark.
+fn needs_escape(c: Char) -> Bool {
+  Int(c) is 0..=0x1f | 0x7f..=0x9f | 0x2028 | 0x2029 | 0xfeff | 0xfffe | 0xffff
+}

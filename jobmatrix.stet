@@ -3,12 +3,57 @@
 
 pub module
 
+import ./model/canonical { Job }
 import ./model/matrix
+import ./model/verify
 import ./model/yaml
 
 pub type Value = matrix.Value
 pub type Settings = matrix.Settings
 pub type Matrix = matrix.Matrix
 
+// The most jobs that GitHub Actions runs from one matrix.
+pub const default_job_limit = 256
+
+pub type Problem =
+  // The job at this index has no settings, and no matrix can stand for such a job.
+  | empty_job(Int)
+  // The job limit is less than 1.
+  | limit_too_low(Int)
+
+Problem is Shown {
+  fn text(self) -> Text {
+    match self {
+      :empty_job(index) => "the job at index {index} has no settings"
+      :limit_too_low(limit) => "the job limit is {limit}, but has to be at least 1"
+    }
+  }
+}
+
+// Returns the YAML for `plan(jobs, job_limit)`, with one document for each matrix.
+export fn write(jobs: [Settings], job_limit: Int = default_job_limit) -> Text fails Problem {
+  yaml.documents(plan(jobs, job_limit))
+}
+
+// Returns matrices that together give each of the jobs once, and no others. None of them gives more
+// than `job_limit` jobs.
+export fn plan(jobs: [Settings], job_limit: Int = default_job_limit) -> List<Matrix> fails Problem {
+  if job_limit < 1 { fail :limit_too_low(job_limit) }
+  if jobs.find_where(job => job.is_empty()) is some(index) { fail :empty_job(index) }
+
+  wanted = canonical.distinct_jobs(jobs)
+  matrices = propose(wanted, job_limit)
+  if not verify.is_exact(matrices, wanted, job_limit) {
+    panic("a bug in jobmatrix: the matrices don't give the wanted jobs within the limit")
+  }
+
+  matrices
+}
+
 // Returns one matrix as a YAML document, whose only key is "matrix".
 export fn to_yaml(one: Matrix) -> Text { yaml.document(one) }
+
+fn propose(wanted: [Job], job_limit: Int) -> List<Matrix> {
+  wanted.chunks(job_limit)
+    .map(part => Matrix { include: part.map(job => canonical.to_settings(job)) })
+}

@@ -1,0 +1,24 @@
+import ./model/samples { job, jobs }
+
+test "no jobs need no matrix" {
+  expect plan([]).is_empty()
+  expect write([]) == ""
+}
+
+test "a job that's asked for twice runs once" {
+  expect plan(jobs(["a=1 b=2", "b=2 a=1"])).flat_map(each => each.expand()) == [job("a=1 b=2")]
+}
+
+test "a job with no settings is refused" {
+  expect write(jobs(["a=1", ""])) fails :empty_job(1)
+  expect "{Problem.empty_job(1)}" == "the job at index 1 has no settings"
+}
+
+test "a limit that leaves no room for a job is refused" {
+  expect write([job("a=1")], 0) fails :limit_too_low(0)
+  expect "{Problem.limit_too_low(0)}" == "the job limit is 0, but has to be at least 1"
+}
+
+test "the limit can be as large as an Int" {
+  expect plan(jobs(["a=1", "a=2"]), Int.max_value()).size == 1
+}

@@ -1,0 +1,24 @@
+import ./canonical { distinct_jobs }
+import ./samples { axes, job, jobs }
+
+fn accepts(matrices: [Matrix], job_limit: Int = 9) -> Bool {
+  is_exact(matrices, distinct_jobs(jobs(["a=1", "a=2"])), job_limit)
+}
+
+test "the check accepts the wanted jobs, in any order and any number of matrices" {
+  expect accepts([Matrix { axes: axes("a=2,1") }], job_limit: 2)
+  expect accepts([Matrix { axes: axes("a=2") }, Matrix { include: [job("a=1")] }], job_limit: 1)
+}
+
+test "the check refuses a job that's lost, extra, repeated or changed" {
+  expect not accepts([])
+  expect not accepts([Matrix { axes: axes("a=1,2"), exclude: [job("a=2")] }])
+  expect not accepts([Matrix { axes: axes("a=1,2,3") }])
+  expect not accepts([Matrix { axes: axes("a=1,2") }, Matrix { axes: axes("a=2") }])
+  expect not accepts([Matrix { axes: axes("a=1,2"), include: [job("a=2 b=1")] }])
+  expect not accepts([Matrix { axes: axes("a=true,2") }])
+}
+
+test "the check refuses a matrix that's over the limit, counting its additions" {
+  expect not accepts([Matrix { axes: axes("a=1"), include: [job("a=2")] }], job_limit: 1)
+}

@@ -1,0 +1,81 @@
+// Tries the rules in NOTES.md on generated lists of jobs.
+import jobmatrix { Matrix, Settings, Value }
+import random
+
+type Limit = Int where 1 <= it <= 40
+
+// With so few names and values, jobs often overlap, repeat and lack each other's settings.
+type Name = a | b | c | d
+type Small = Int where 0 <= it <= 2
+
+test "the rules hold for scattered jobs" (
+  drawn: List<List<(Name, Small)>>,
+  limit: Limit,
+  seed: u64,
+) {
+  jobs = drawn.map(pairs => Map.of(pairs, ((name, n)) => ("{name.name}", Value.int(n))))
+  expect_rules(jobs.filter(job => not job.is_empty()), limit, seed)
+}
+
+test "the rules hold for any names and values" (jobs: List<Settings>, limit: Limit, seed: u64) {
+  expect_rules(jobs.filter(job => not job.is_empty()), limit, seed)
+}
+
+test "the rules hold for the jobs of hand-written matrices" (limit: Limit, seed: u64) {
+  var rng = random.new(seed), jobs = List<Settings>()
+  for _ in 0..=rng.below(2) { jobs.append(random_matrix(edit rng).expand()) }
+  expect_rules(jobs, each(Int(limit), 256), seed)
+}
+
+fn random_matrix(edit rng: random.Rng) -> Matrix {
+  var matrix = Matrix {}
+  for name in ["a", "b", "c", "d"].first_items(2 + rng.below(3)) {
+    first = rng.below(2)
+    matrix.axes[name] = List.filled_by(1 + rng.below(4), i => Value.int(first + i))
+  }
+
+  for _ in 0..rng.below(4) {
+    matrix.exclude.push(random_settings(edit rng, ["a", "b", "c"], 2))
+  }
+
+  for _ in 0..rng.below(5) {
+    matrix.include.push(random_settings(edit rng, ["a", "b", "c", "d", "x", "y"], 1 + rng.below(5)))
+  }
+
+  matrix
+}
+
+fn random_settings(edit rng: random.Rng, names: [Str], draws: Int) -> Settings {
+  var settings = Settings()
+  for _ in 0..draws { settings[names[rng.below(names.size)]] = :int(rng.below(4)) }
+  settings
+}
+
+fn expect_rules(jobs: [Settings], limit: Int, seed: u64) {
+  matrices = jobmatrix.plan(jobs, limit)
+  run = matrices.flat_map(matrix => matrix.expand())
+  expect jobs.all(job => run.count(other => other == job) == 1)
+  expect run.all(job => jobs.has(job))
+  expect matrices.all(matrix => 1 <= matrix.expand().size <= limit)
+
+  text = jobmatrix.write(jobs, limit)
+  expect text == jobmatrix.write(shuffled(jobs, seed), limit)
+  expect text.size <= plain_list(run, limit).size
+}
+
+// Reorders both the jobs and the settings in each.
+fn shuffled(jobs: [Settings], seed: u64) -> List<Settings> {
+  var rng = random.new(seed), reordered = List<Settings>()
+  for job in jobs {
+    var pairs = job.into_list()
+    rng.shuffle(edit pairs)
+    reordered.push(Map.of_pairs(pairs))
+  }
+
+  rng.shuffle(edit reordered)
+  reordered
+}
+
+fn plain_list(jobs: [Settings], limit: Int) -> Text {
+  jobs.chunks(limit).map(part => jobmatrix.to_yaml(Matrix { include: part })).join("---\n")
+}

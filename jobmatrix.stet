@@ -3,10 +3,11 @@
 
 pub module
 
-import ./model/canonical { Job }
+import ./model/canonical
 import ./model/matrix
 import ./model/verify
 import ./model/yaml
+import ./search/search
 
 pub type Value = matrix.Value
 pub type Settings = matrix.Settings
@@ -42,7 +43,7 @@ export fn plan(jobs: [Settings], job_limit: Int = default_job_limit) -> List<Mat
   if jobs.find_where(job => job.is_empty()) is some(index) { fail :empty_job(index) }
 
   wanted = canonical.distinct_jobs(jobs)
-  matrices = propose(wanted, job_limit)
+  matrices = search.propose(wanted, job_limit)
   if not verify.is_exact(matrices, wanted, job_limit) {
     panic("a bug in jobmatrix: the matrices don't give the wanted jobs within the limit")
   }
@@ -52,8 +53,3 @@ export fn plan(jobs: [Settings], job_limit: Int = default_job_limit) -> List<Mat
 
 // Returns one matrix as a YAML document, whose only key is "matrix".
 export fn to_yaml(one: Matrix) -> Text { yaml.document(one) }
-
-fn propose(wanted: [Job], job_limit: Int) -> List<Matrix> {
-  wanted.chunks(job_limit)
-    .map(part => Matrix { include: part.map(job => canonical.to_settings(job)) })
-}

@@ -30,18 +30,20 @@ fn add_section(edit out: Text, title: Str, entries: [Settings]) {
 
   out.add("  {title}:\n")
   for entry in entries {
-    pairs = entry.map((name, value) => "{key(name, indent: "      ")}: {scalar(value)}")
+    pairs = entry.map((name, value) => pair(name, value))
     out.add("    - \{{pairs.join(", ")}}\n")
   }
 }
 
+fn pair(name: Str, value: Value) -> Text { "{key(name, indent: "      ")}: {scalar(value)}" }
+
 // Returns what goes before the colon. After a very long name, the colon starts a line of its own.
-pub fn key(name: Str, indent: Str = "") -> Text {
+fn key(name: Str, indent: Str = "") -> Text {
   written = string(name)
   if written.size > max_implicit_key_size { "? {written}\n{indent}" } else { written }
 }
 
-pub fn scalar(value: Value) -> Text {
+fn scalar(value: Value) -> Text {
   match value {
     :bool(flag) => "{flag}"
     :int(number) => "{number}"
@@ -78,3 +80,21 @@ fn is_plain(text: Str) -> Bool {
 fn needs_escape(c: Char) -> Bool {
   Int(c) is 0..=0x1f | 0x7f..=0x9f | 0x2028 | 0x2029 | 0xfeff | 0xfffe | 0xffff
 }
+
+// The search weighs its choices by the sizes below, which are in bytes.
+
+// A document's first line, and the line that separates it from the next.
+pub const document_size = "matrix:\n---\n".size
+
+// The line "exclude:" or "include:".
+pub const section_size = "  include:\n".size
+
+// A line's size is that of its frame plus those of its items. Each item counts a separator after
+// it, so a frame takes off the last one.
+pub const entry_frame_size = "    - \{}\n".size - ", ".size
+
+pub fn axis_frame_size(name: Str) -> Int { "  {key(name, indent: "  ")}: []\n".size - ", ".size }
+
+pub fn axis_item_size(value: Value) -> Int { scalar(value).size + ", ".size }
+
+pub fn entry_item_size(name: Str, value: Value) -> Int { pair(name, value).size + ", ".size }

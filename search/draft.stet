@@ -1,0 +1,45 @@
+// A matrix that the search is considering, in the catalog's numbers.
+
+import ../model/canonical
+import ../model/matrix { Matrix, Settings }
+import ../model/yaml
+import ./catalog { Catalog, Entry, JobId, SettingId }
+
+pub data Draft {
+  // The values of each axis.
+  axes: List<List<SettingId>> = [],
+  exclusions: List<Entry> = [],
+  // The additions that give more settings to combinations.
+  extras: List<Entry> = [],
+  // The jobs that are combinations of the axes.
+  combined: List<JobId> = [],
+  // The jobs that are additions of their own.
+  listed: List<JobId> = [],
+}
+
+// The bytes that the draft takes in the text, with the separator after it.
+pub fn Draft.size(self, catalog: Catalog) -> Int {
+  var size = yaml.document_size + @axes.sum(values => catalog.axis_size(values))
+  if not @exclusions.is_empty() { size += yaml.section_size }
+  if not (@extras.is_empty() and @listed.is_empty()) { size += yaml.section_size }
+
+  size
+    + @exclusions.sum(entry => catalog.entry_size(entry))
+    + @extras.sum(entry => catalog.entry_size(entry))
+    + @listed.sum(job => catalog.entry_size(catalog.jobs[job]))
+}
+
+pub fn Draft.to_matrix(self, catalog: Catalog) -> Matrix {
+  additions = @extras + @listed.map(job => catalog.jobs[job])
+  Matrix {
+    axes: Map.of(@axes, values => {
+      (catalog.setting(values[0]).name, values.map(id => catalog.setting(id).value()))
+    }),
+    exclude: @exclusions.map(entry => to_settings(catalog, entry)),
+    include: additions.map(entry => to_settings(catalog, entry)),
+  }
+}
+
+fn to_settings(catalog: Catalog, entry: [SettingId]) -> Settings {
+  canonical.to_settings(entry.map(id => catalog.setting(id)))
+}

@@ -1,0 +1,11 @@
+// Looks for short matrices that give the wanted jobs.
+
+import ../model/canonical { Job }
+import ../model/matrix { Matrix }
+import ./catalog { Catalog }
+import ./draft { Draft }
+
+pub fn propose(wanted: [Job], job_limit: Int) -> List<Matrix> {
+  catalog = Catalog(wanted)
+  catalog.all_jobs().chunks(job_limit).map(jobs => Draft { listed: jobs }.to_matrix(catalog))
+}

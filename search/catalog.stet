@@ -3,6 +3,7 @@
 
 import ../model/canonical { Job, Setting }
 import ../model/yaml
+import ./axis_rules
 
 pub type JobId = Int
 pub type NameId = Int
@@ -11,7 +12,10 @@ pub type SettingId = Int
 // The settings of a job, an exclusion or an addition.
 pub type Entry = List<SettingId>
 
-data Name { axis_frame_size: Int }
+// The values that some jobs have for a name, and how many of those jobs have one.
+pub data Column { name: NameId, values: List<SettingId>, job_count: Int }
+
+data Name { can_be_axis: Bool, axis_frame_size: Int }
 data Item { setting: Setting, name: NameId, size_in_axis: Int, size_in_entry: Int }
 
 pub type Catalog { pub readonly jobs: List<Entry>, names: List<Name>, items: List<Item> }
@@ -20,9 +24,13 @@ pub fn Catalog.new(jobs: [Job]) -> Catalog {
   var distinct = Set<Setting>()
   for job in jobs { distinct.extend(job) }
   settings = distinct.into_list().sorted()
+  by_name = settings.chunks_by(setting => copy setting.name)
+  safe_axes = axis_rules.safe_axes(Map.of(by_name, same_name => {
+    (same_name[0].name, same_name.map(setting => setting.value()))
+  }))
 
   var names = List<Name>(), items = List<Item>(), ids = Map<Setting, SettingId>()
-  for same_name in settings.chunks_by(setting => copy setting.name) {
+  for same_name in by_name {
     for setting in same_name {
       ids[setting] = items.size
       items.push(Item {
@@ -33,7 +41,11 @@ pub fn Catalog.new(jobs: [Job]) -> Catalog {
       })
     }
 
-    names.push(Name { axis_frame_size: yaml.axis_frame_size(same_name[0].name) })
+    name = same_name[0].name
+    names.push(Name {
+      can_be_axis: safe_axes.has(name),
+      axis_frame_size: yaml.axis_frame_size(name),
+    })
   }
 
   Catalog { jobs: jobs.map(job => job.map(setting => ids[setting])), names, items }
@@ -44,6 +56,33 @@ pub fn Catalog.all_jobs(self) -> List<JobId> { List.filled_by(@jobs.size, job =>
 pub fn Catalog.setting(self, id: SettingId) -> read Setting { @items[id].setting }
 
 pub fn Catalog.name_of(self, id: SettingId) -> NameId { @items[id].name }
+
+pub fn Catalog.can_be_axis(self, name: NameId) -> Bool { @names[name].can_be_axis }
+
+// The job's setting with this name, if it has one.
+pub fn Catalog.lookup(self, job: JobId, name: NameId) -> SettingId? {
+  settings = @jobs[job]
+  id = try settings.get(settings.partition_point(other => @name_of(other) < name))
+  if @name_of(id) == name { id } else { none }
+}
+
+// Those of the job's settings that have one of these names.
+pub fn Catalog.select(self, job: JobId, names: [NameId]) -> Entry {
+  names.filter_map(name => @lookup(job, name))
+}
+
+// Returns a column for each name that some of the jobs have, in order.
+pub fn Catalog.columns(self, jobs: [JobId]) -> List<Column> {
+  var counts = Map<SettingId, Int>()
+  for job in jobs {
+    for id in @jobs[job] { counts.increment(id) }
+  }
+
+  ids = counts.keys().sorted()
+  ids.chunks_by(id => @name_of(id)).map(values => {
+    Column { name: @name_of(values[0]), values, job_count: values.sum(id => counts[id]) }
+  })
+}
 
 // The bytes that an axis with these values takes in the text.
 pub fn Catalog.axis_size(self, values: [SettingId]) -> Int {

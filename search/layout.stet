@@ -1,0 +1,51 @@
+// Writes jobs as one matrix, once its axes have been chosen.
+
+import ./catalog { Catalog, Entry, JobId, NameId }
+import ./draft { Draft }
+import ./grid { Grid, Mark }
+
+// Returns the jobs that can be combinations of these axes, if all the others are to be listed.
+//
+// A listed job only becomes a job of its own if no combination agrees with it on the axes. So a job
+// has to be listed too if another agrees with it on each axis that the other has.
+pub fn combinable(catalog: Catalog, jobs: [JobId], axes: [NameId]) -> List<JobId> {
+  var jobs_at = Map<Entry, Int>(), shapes = Set<List<NameId>>()
+  for job in jobs {
+    on_axes = catalog.select(job, axes)
+    jobs_at.increment(on_axes)
+    if on_axes.size < axes.size { shapes.put(on_axes.map(id => catalog.name_of(id))) }
+  }
+
+  jobs.filter(job => {
+    on_axes = catalog.select(job, axes)
+    on_axes.size == axes.size
+      and catalog.jobs[job].size == axes.size
+      and jobs_at[on_axes] == 1
+      and not shapes.any(shape => jobs_at.has(catalog.select(job, shape)))
+  })
+}
+
+// Returns a matrix in which the `combined` jobs are combinations, and the other jobs are listed.
+// They have to be some of those that `combinable` returns. A listed job's combination is excluded.
+pub fn lay_out(catalog: Catalog, jobs: [JobId], axes: [NameId], combined: [JobId]) -> Draft {
+  columns = catalog.columns(combined).filter(column => axes.has(column.name))
+  if columns.is_empty() { return Draft { listed: jobs } }
+
+  values = columns.map(column => column.values)
+  names = columns.map(column => column.name)
+  grid = Grid(values)
+  cells = combined.map(job => grid.cell(catalog.select(job, names)))
+  is_combined = Set.of(combined)
+  Draft {
+    axes: values,
+    exclusions: exclusions(catalog, grid, cells),
+    combined,
+    listed: jobs.filter(job => not is_combined.has(job)),
+  }
+}
+
+fn exclusions(catalog: Catalog, grid: Grid, wanted_cells: [Int]) -> List<Entry> {
+  var marks = List.filled(grid.size, Mark.cover(0))
+  for cell in wanted_cells { marks[cell] = :avoid }
+  grid.cover(marks, entry => catalog.entry_size(entry)).map(pattern => pattern.settings)
+}

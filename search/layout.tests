@@ -1,0 +1,31 @@
+import ../model/canonical
+import ../model/matrix { Matrix, Settings }
+import ../model/samples { axes, job, jobs }
+
+// The axes are the first names in alphabetical order.
+fn laid_out(wanted: [Settings], axis_count: Int) -> Matrix {
+  catalog = Catalog(canonical.distinct_jobs(wanted))
+  all = catalog.all_jobs()
+  names = List.filled_by(axis_count, name => name)
+  lay_out(catalog, all, names, combinable(catalog, all, names)).to_matrix(catalog)
+}
+
+test "unwanted combinations are excluded broadly" {
+  matrix = Matrix { axes: axes("a=1,2 b=1,2,3 c=1,2"), exclude: jobs(["a=1 b=3", "b=2 c=2"]) }
+  expect laid_out(matrix.expand(), 3) == matrix
+}
+
+test "two jobs with the same combination are both listed, and it's excluded" {
+  expect laid_out(jobs(["a=1 b=1", "a=1 b=2", "a=2 b=1", "a=2 b=2", "a=2 b=2 x=1"]), 2) == Matrix {
+    axes: axes("a=1,2 b=1,2"),
+    exclude: [job("a=2 b=2")],
+    include: jobs(["a=2 b=2", "a=2 b=2 x=1"]),
+  }
+}
+
+test "a job that lacks an axis isn't left to merge into a combination" {
+  expect laid_out(jobs(["a=1 b=1", "a=1 b=2", "a=2 b=1", "a=2"]), 2)
+    == Matrix { axes: axes("a=1 b=1,2"), include: jobs(["a=2", "a=2 b=1"]) }
+
+  expect laid_out(jobs(["a=1", "a=2", "x=1"]), 1) == Matrix { include: jobs(["a=1", "a=2", "x=1"]) }
+}

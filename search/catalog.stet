@@ -89,7 +89,9 @@ pub fn Catalog.axis_size(self, values: [SettingId]) -> Int {
   @names[@name_of(values[0])].axis_frame_size + values.sum(id => @items[id].size_in_axis)
 }
 
+pub fn Catalog.size_in_entry(self, id: SettingId) -> Int { @items[id].size_in_entry }
+
 // The bytes that an exclusion or an addition takes in the text.
 pub fn Catalog.entry_size(self, entry: [SettingId]) -> Int {
-  yaml.entry_frame_size + entry.sum(id => @items[id].size_in_entry)
+  yaml.entry_frame_size + entry.sum(id => @size_in_entry(id))
 }

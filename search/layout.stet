@@ -1,8 +1,9 @@
 // Writes jobs as one matrix, once its axes have been chosen.
 
-import ./catalog { Catalog, Entry, JobId, NameId }
+import ./catalog { Catalog, Column, Entry, JobId, NameId, SettingId }
 import ./draft { Draft }
-import ./grid { Grid, Mark }
+import ./extras
+import ./grid { Cell, Grid, Mark }
 
 // Returns the jobs that can be combinations of these axes, if all the others are to be listed.
 //
@@ -19,7 +20,6 @@ pub fn combinable(catalog: Catalog, jobs: [JobId], axes: [NameId]) -> List<JobId
   jobs.filter(job => {
     on_axes = catalog.select(job, axes)
     on_axes.size == axes.size
-      and catalog.jobs[job].size == axes.size
       and jobs_at[on_axes] == 1
       and not shapes.any(shape => jobs_at.has(catalog.select(job, shape)))
   })
@@ -28,23 +28,33 @@ pub fn combinable(catalog: Catalog, jobs: [JobId], axes: [NameId]) -> List<JobId
 // Returns a matrix in which the `combined` jobs are combinations, and the other jobs are listed.
 // They have to be some of those that `combinable` returns. A listed job's combination is excluded.
 pub fn lay_out(catalog: Catalog, jobs: [JobId], axes: [NameId], combined: [JobId]) -> Draft {
-  columns = catalog.columns(combined).filter(column => axes.has(column.name))
-  if columns.is_empty() { return Draft { listed: jobs } }
+  var values = List<List<SettingId>>(), names = List<NameId>(), determined = List<Column>()
+  for column in catalog.columns(combined) {
+    // A setting that all of the combinations share reads best as an axis with one value.
+    is_shared = column.values.size == 1 and column.job_count == combined.size
+    if axes.has(column.name) or (is_shared and catalog.can_be_axis(column.name)) {
+      values.push(column.values)
+      names.push(column.name)
+    } else {
+      determined.push(column)
+    }
+  }
 
-  values = columns.map(column => column.values)
-  names = columns.map(column => column.name)
+  if names.is_empty() { return Draft { listed: jobs } }
+
   grid = Grid(values)
   cells = combined.map(job => grid.cell(catalog.select(job, names)))
   is_combined = Set.of(combined)
   Draft {
     axes: values,
     exclusions: exclusions(catalog, grid, cells),
+    extras: extras.additions(catalog, grid, combined, cells, determined),
     combined,
     listed: jobs.filter(job => not is_combined.has(job)),
   }
 }
 
-fn exclusions(catalog: Catalog, grid: Grid, wanted_cells: [Int]) -> List<Entry> {
+fn exclusions(catalog: Catalog, grid: Grid, wanted_cells: [Cell]) -> List<Entry> {
   var marks = List.filled(grid.size, Mark.cover(0))
   for cell in wanted_cells { marks[cell] = :avoid }
   grid.cover(marks, entry => catalog.entry_size(entry)).map(pattern => pattern.settings)

@@ -29,3 +29,33 @@ test "a job that lacks an axis isn't left to merge into a combination" {
 
   expect laid_out(jobs(["a=1", "a=2", "x=1"]), 1) == Matrix { include: jobs(["a=1", "a=2", "x=1"]) }
 }
+
+test "an extra setting is written once for the combinations that have it" {
+  matrix = Matrix { axes: axes("a=1,2 b=1,2,3"), include: jobs(["a=2 x=1", "b=3 x=1"]) }
+  expect laid_out(matrix.expand(), 2) == matrix
+}
+
+test "extra settings with the same condition share an addition" {
+  matrix = Matrix { axes: axes("a=1,2 b=1,2"), include: [job("a=2 x=1 y=1")] }
+  expect laid_out(matrix.expand(), 2) == matrix
+}
+
+test "the usual value of an extra setting becomes a default" {
+  matrix = Matrix { axes: axes("a=1,2,3 b=1,2"), include: jobs(["x=2", "a=1 b=1 x=1"]) }
+  expect laid_out(matrix.expand(), 2) == matrix
+}
+
+test "an extra setting's condition doesn't have to avoid excluded combinations" {
+  matrix = Matrix {
+    axes: axes("a=1,2 b=1,2,3"),
+    exclude: [job("a=2 b=3")],
+    include: [job("a=2 x=1")],
+  }
+
+  expect laid_out(matrix.expand(), 2) == matrix
+}
+
+test "a setting that every combination has is an axis, if its name allows" {
+  expect laid_out(jobs(["a=1 include=1 x=1", "a=2 include=1 x=1"]), 1)
+    == Matrix { axes: axes("a=1,2 x=1"), include: [job("include=1")] }
+}

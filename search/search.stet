@@ -3,9 +3,9 @@
 import ../model/canonical { Job }
 import ../model/matrix { Matrix }
 import ./catalog { Catalog }
-import ./draft { Draft }
+import ./fit
 
 pub fn propose(wanted: [Job], job_limit: Int) -> List<Matrix> {
   catalog = Catalog(wanted)
-  catalog.all_jobs().chunks(job_limit).map(jobs => Draft { listed: jobs }.to_matrix(catalog))
+  catalog.all_jobs().chunks(job_limit).map(jobs => fit.quickly(catalog, jobs).to_matrix(catalog))
 }

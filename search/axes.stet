@@ -1,0 +1,52 @@
+// Tells the settings that vary on their own from those that other settings determine.
+
+import ./catalog { Catalog, JobId, NameId }
+
+// Jobs in numbered groups, where those in a group agree on some settings.
+data Grouping { group_of: List<Int>, count: Int }
+
+pub fn guess(catalog: Catalog, jobs: [JobId]) -> List<NameId> {
+  independent(catalog, jobs, candidates(catalog, jobs))
+}
+
+// Returns the names that could be axes for most of the jobs, with the least promising first. Those
+// are the ones that some jobs lack, then those with the most values, and then the longest.
+pub fn candidates(catalog: Catalog, jobs: [JobId]) -> List<NameId> {
+  var columns = catalog.columns(jobs)
+  columns.retain(column => catalog.can_be_axis(column.name) and 2 * column.job_count > jobs.size)
+  columns.sort_by(
+    column => (column.job_count, -column.values.size, -catalog.axis_size(column.values))
+  )
+  columns.map(column => column.name)
+}
+
+// Goes through the names in order, and drops each one that those still left determine.
+pub fn independent(catalog: Catalog, jobs: [JobId], names: [NameId]) -> List<NameId> {
+  together = Grouping { group_of: List.filled(jobs.size, 0), count: 1 }
+  columns = names.map(name => Grouping.by(jobs.map(job => catalog.lookup(job, name))))
+
+  // Item n groups the jobs by the last n names.
+  var by_last: List<Grouping> = [together]
+  for column in reverse columns { by_last.push(by_last[by_last.size - 1].split_by(column)) }
+
+  var kept = List<NameId>(), by_kept = together
+  for i, name in names {
+    by_others = by_kept.split_by(by_last[names.size - 1 - i])
+    if by_others.count < by_last[names.size].count {
+      kept.push(name)
+      by_kept = by_kept.split_by(columns[i])
+    }
+  }
+
+  kept
+}
+
+fn Grouping.by<K: Key + Plain>(keys: [K]) -> Grouping {
+  var seen = Map<K, ()>()
+  group_of = keys.map(key => seen.position_or_insert(key, ()))
+  Grouping { group_of, count: seen.size }
+}
+
+fn Grouping.split_by(self, other: Grouping) -> Grouping {
+  Grouping.by(List.filled_by(@group_of.size, i => (@group_of[i], other.group_of[i])))
+}

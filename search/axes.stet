@@ -20,8 +20,15 @@ pub fn candidates(catalog: Catalog, jobs: [JobId]) -> List<NameId> {
   columns.map(column => column.name)
 }
 
-// Goes through the names in order, and drops each one that those still left determine.
-pub fn independent(catalog: Catalog, jobs: [JobId], names: [NameId]) -> List<NameId> {
+// Goes through the given names in order, and drops each one that those still left determine. The
+// names in `beside` come after them, and are always kept.
+pub fn independent(
+  catalog: Catalog,
+  jobs: [JobId],
+  given: [NameId],
+  beside: [NameId] = [],
+) -> List<NameId> {
+  names = given + beside
   together = Grouping { group_of: List.filled(jobs.size, 0), count: 1 }
   columns = names.map(name => Grouping.by(jobs.map(job => catalog.lookup(job, name))))
 
@@ -32,7 +39,7 @@ pub fn independent(catalog: Catalog, jobs: [JobId], names: [NameId]) -> List<Nam
   var kept = List<NameId>(), by_kept = together
   for i, name in names {
     by_others = by_kept.split_by(by_last[names.size - 1 - i])
-    if by_others.count < by_last[names.size].count {
+    if i >= given.size or by_others.count < by_last[names.size].count {
       kept.push(name)
       by_kept = by_kept.split_by(columns[i])
     }

@@ -3,7 +3,7 @@
 import ../model/canonical
 import ../model/matrix { Matrix, Settings }
 import ../model/yaml
-import ./catalog { Catalog, Entry, JobId, SettingId }
+import ./catalog { Catalog, Entry, JobId, NameId, SettingId }
 
 pub data Draft {
   // The values of each axis.
@@ -15,6 +15,19 @@ pub data Draft {
   combined: List<JobId> = [],
   // The jobs that are additions of their own.
   listed: List<JobId> = [],
+}
+
+pub fn Draft.jobs(self) -> List<JobId> { (@combined + @listed).sorted() }
+
+pub fn Draft.axis_names(self, catalog: Catalog) -> List<NameId> {
+  @axes.map(values => catalog.name_of(values[0]))
+}
+
+// Becomes the other draft if that's shorter, and returns whether it did.
+pub fn Draft.improve(edit self, catalog: Catalog, take other: Draft) -> ignorable Bool {
+  if other.size(catalog) >= @size(catalog) { return false }
+  self = other
+  true
 }
 
 // The bytes that the draft takes in the text, with the separator after it.

@@ -4,35 +4,76 @@ import ./axes
 import ./catalog { Catalog, JobId, NameId, SettingId }
 import ./draft { Draft }
 import ./layout
+import ./restoring
 
 // A matrix may have this many combinations for each one that's wanted. That bounds the work, both
 // here and for the service, and jobs any sparser are nearly always shorter when split or listed.
 const max_combinations_per_job = 32.0
+
+// Each trial fits all of the jobs again, so jobs with very many settings don't get one for each.
+const max_axis_trials = 24
 
 // Makes one attempt, on the likeliest axes.
 pub fn quickly(catalog: Catalog, jobs: [JobId]) -> Draft {
   on_axes(catalog, jobs, axes.guess(catalog, jobs))
 }
 
+// Starts from these axes, and keeps making changes while they shorten the matrix.
+pub fn thoroughly(catalog: Catalog, jobs: [JobId], first_axes: [NameId]) -> Draft {
+  names = better_axes(catalog, jobs, first_axes)
+  var best = restoring.shorten(catalog, on_axes(catalog, jobs, names))
+  best.improve(catalog, restoring.shorten(catalog, on_axes(catalog, jobs, names, keeps_rare: true)))
+  best
+}
+
 // Returns a matrix with these axes, or else a plain list if that's as short.
-pub fn on_axes(catalog: Catalog, jobs: [JobId], names: [NameId]) -> Draft {
-  combined = without_rare_values(catalog, layout.combinable(catalog, jobs, names), names)
-  fitted = layout.lay_out(catalog, jobs, names, combined)
-  plain = Draft { listed: jobs }
-  if fitted.size(catalog) < plain.size(catalog) { fitted } else { plain }
-}
-
-// Leaves out the jobs whose values would add many more combinations to the axes than they use.
-fn without_rare_values(catalog: Catalog, take jobs: List<JobId>, names: [NameId]) -> List<JobId> {
-  loop {
-    rare = rarest_values(catalog, jobs, names) else return jobs
-    jobs.retain(job => not catalog.jobs[job].any(id => rare.has(id)))
+pub fn on_axes(
+  catalog: Catalog,
+  jobs: [JobId],
+  names: [NameId],
+  keeps_rare: Bool = false,
+) -> Draft {
+  var combined = layout.combinable(catalog, jobs, names)
+  while values_to_drop(catalog, combined, names, keeps_rare) is some(dropped) {
+    combined.retain(job => not catalog.jobs[job].any(id => dropped.has(id)))
   }
+
+  var best = Draft { listed: jobs }
+  best.improve(catalog, layout.lay_out(catalog, jobs, names, combined))
+  best
 }
 
-// Returns the values of one axis that use the smallest share of their combinations, unless they're
-// worth keeping. Each job has to have every axis.
-fn rarest_values(catalog: Catalog, jobs: [JobId], names: [NameId]) -> Set<SettingId>? {
+// Tries adding or removing one axis at a time. Other names may then gain or lose their places.
+fn better_axes(catalog: Catalog, jobs: [JobId], first_axes: [NameId]) -> List<NameId> {
+  var names = copy first_axes, best = on_axes(catalog, jobs, names)
+  var allowed = axes.candidates(catalog, jobs)
+  for name in allowed.first_items(max_axis_trials).list() {
+    others = allowed.filter(other => other != name)
+    is_axis = names.has(name)
+    trial = if is_axis {
+      axes.independent(catalog, jobs, others)
+    } else {
+      axes.independent(catalog, jobs, names, beside: [name])
+    }
+
+    if best.improve(catalog, on_axes(catalog, jobs, trial)) {
+      names = trial
+      if is_axis { allowed = others }
+    }
+  }
+
+  names
+}
+
+// Returns the values of one axis that use the smallest share of their combinations, if their jobs
+// had better be listed. With `keeps_rare`, that's only if there are too many combinations in all.
+// Each job has to have every axis.
+fn values_to_drop(
+  catalog: Catalog,
+  jobs: [JobId],
+  names: [NameId],
+  keeps_rare: Bool,
+) -> Set<SettingId>? {
   tallies = names.map(name => {
     var counts = Map<SettingId, Int>()
     for job in jobs {
@@ -52,7 +93,7 @@ fn rarest_values(catalog: Catalog, jobs: [JobId], names: [NameId]) -> Set<Settin
 
   // A rule of thumb: a value that many jobs share tends to need only a few broad exclusions, so it
   // can afford to leave more of its combinations unused.
-  is_worth_it = 2.0 * F64(uses) * F64(uses) >= combinations / F64(counts.size)
+  is_worth_it = keeps_rare or 2.0 * F64(uses) * F64(uses) >= combinations / F64(counts.size)
   if is_worth_it and combinations <= max_combinations_per_job * F64(jobs.size) { return none }
   Set.of(counts.filter_map((id, count) => if count == uses { id } else { none }))
 }

@@ -2,10 +2,13 @@
 
 import ../model/canonical { Job }
 import ../model/matrix { Matrix }
+import ./axes
 import ./catalog { Catalog }
 import ./fit
 
 pub fn propose(wanted: [Job], job_limit: Int) -> List<Matrix> {
   catalog = Catalog(wanted)
-  catalog.all_jobs().chunks(job_limit).map(jobs => fit.quickly(catalog, jobs).to_matrix(catalog))
+  catalog.all_jobs()
+    .chunks(job_limit)
+    .map(jobs => fit.thoroughly(catalog, jobs, axes.guess(catalog, jobs)).to_matrix(catalog))
 }

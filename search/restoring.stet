@@ -1,0 +1,66 @@
+// Shortens a matrix by excluding more than it has to, and listing the wanted jobs that it loses.
+
+import ./catalog { Catalog, Entry, JobId, SettingId }
+import ./draft { Draft }
+import ./layout
+
+// Each attempt lays out the whole matrix again, so only the most promising are made.
+const attempts_per_round = 32
+const max_rounds = 4
+
+pub fn shorten(catalog: Catalog, take draft: Draft) -> Draft {
+  jobs = draft.jobs()
+  axes = draft.axis_names(catalog)
+  for _ in 0..max_rounds {
+    size_before = draft.size(catalog)
+    for pattern in promising_patterns(catalog, draft).first_items(attempts_per_round) {
+      combined = draft.combined.filter(job => not matches(catalog, job, pattern))
+      draft.improve(catalog, layout.lay_out(catalog, jobs, axes, combined))
+    }
+
+    if draft.size(catalog) == size_before { break }
+  }
+
+  draft
+}
+
+// Returns patterns whose jobs look cheaper to list than the entries that they now need, best first.
+fn promising_patterns(catalog: Catalog, draft: Draft) -> List<Entry> {
+  var replaced_size = Map<Entry, Int>()
+  for exclusion in draft.exclusions {
+    for pattern in broader_patterns(exclusion) {
+      replaced_size.get_or_insert(pattern, 0) += catalog.entry_size(exclusion)
+    }
+  }
+
+  var gains = List<(Int, Entry)>()
+  for pattern, size in replaced_size {
+    // A single value needs no exclusion, since it can be taken off its axis.
+    var gain = if pattern.size == 1 { size } else { size - catalog.entry_size(pattern) }
+    for job in draft.combined {
+      if gain <= 0 { break }
+      if matches(catalog, job, pattern) { gain -= catalog.entry_size(catalog.jobs[job]) }
+    }
+
+    if gain > 0 { gains.push((gain, pattern)) }
+  }
+
+  gains.sorted_by(((gain, _)) => -gain).map(((_, pattern)) => pattern)
+}
+
+// Returns the parts of an exclusion that have one of its settings, or two, or all but one.
+fn broader_patterns(exclusion: [SettingId]) -> Set<Entry> {
+  var patterns = Set<Entry>()
+  for i, id in exclusion {
+    patterns.put([id])
+    for earlier in exclusion[..i] { patterns.put([earlier, id]) }
+    patterns.put(exclusion.filter(other => other != id))
+  }
+
+  patterns.retain(pattern => 0 < pattern.size < exclusion.size)
+  patterns
+}
+
+fn matches(catalog: Catalog, job: JobId, pattern: [SettingId]) -> Bool {
+  pattern.all(id => catalog.jobs[job].has(id))
+}

@@ -23,6 +23,10 @@ pub fn Draft.axis_names(self, catalog: Catalog) -> List<NameId> {
   @axes.map(values => catalog.name_of(values[0]))
 }
 
+pub fn Draft.is_only_axes(self) -> Bool {
+  @exclusions.is_empty() and @extras.is_empty() and @listed.is_empty()
+}
+
 // Becomes the other draft if that's shorter, and returns whether it did.
 pub fn Draft.improve(edit self, catalog: Catalog, take other: Draft) -> ignorable Bool {
   if other.size(catalog) >= @size(catalog) { return false }

@@ -1,14 +1,64 @@
-// Looks for short matrices that give the wanted jobs.
+// Looks for short matrices that give the wanted jobs, by splitting them for as long as that helps
+// or the job limit requires it.
 
 import ../model/canonical { Job }
 import ../model/matrix { Matrix }
 import ./axes
-import ./catalog { Catalog }
+import ./catalog { Catalog, JobId }
+import ./draft { Draft }
 import ./fit
+import ./partitions
+
+// Splitting off a few jobs at a time could take as many levels as there are jobs. Below this
+// level, jobs are only cut up to fit the limit.
+const max_levels = 16
 
 pub fn propose(wanted: [Job], job_limit: Int) -> List<Matrix> {
+  if wanted.is_empty() { return [] }
+
   catalog = Catalog(wanted)
-  catalog.all_jobs()
-    .chunks(job_limit)
-    .map(jobs => fit.thoroughly(catalog, jobs, axes.guess(catalog, jobs)).to_matrix(catalog))
+  jobs = catalog.all_jobs()
+  found = arrange(catalog, jobs, job_limit, max_levels)
+  plain = jobs.chunks(job_limit).map(part => Draft { listed: part })
+  drafts = shorter(catalog, found, plain)
+  drafts.sorted_by(draft => draft.jobs()).map(draft => draft.to_matrix(catalog))
 }
+
+fn arrange(catalog: Catalog, jobs: [JobId], job_limit: Int, levels: Int) -> List<Draft> {
+  if levels == 0 {
+    return jobs.chunks(job_limit).map(part => fit.quickly(catalog, part))
+  }
+
+  names = axes.guess(catalog, jobs)
+  whole = fit.on_axes(catalog, jobs, names)
+  is_within_limit = jobs.size <= job_limit
+  if is_within_limit and whole.is_only_axes() { return [whole] }
+
+  suggestions = partitions.suggest(catalog, whole, names, job_limit)
+  sizes = suggestions.map(parts => parts.sum(part => estimate(catalog, part, job_limit)))
+  if is_within_limit and sizes.all(size => size >= whole.size(catalog)) {
+    return [fit.thoroughly(catalog, jobs, names)]
+  }
+
+  best = sizes.find_min_by(size => size) else panic("jobs over the limit can always be divided")
+  split = suggestions[best].flat_map(part => arrange(catalog, part, job_limit, levels - 1))
+  if is_within_limit {
+    shorter(catalog, [fit.thoroughly(catalog, jobs, names)], split)
+  } else {
+    split
+  }
+}
+
+// Guesses the size of the jobs' text. If they need several matrices, each repeats the axes.
+fn estimate(catalog: Catalog, jobs: [JobId], job_limit: Int) -> Int {
+  draft = fit.quickly(catalog, jobs)
+  more_matrices = (jobs.size - 1) / job_limit
+  draft.size(catalog) + more_matrices * Draft { axes: draft.axes }.size(catalog)
+}
+
+// Returns the first, unless the second is shorter.
+fn shorter(catalog: Catalog, take first: List<Draft>, take second: List<Draft>) -> List<Draft> {
+  if total_size(catalog, second) < total_size(catalog, first) { second } else { first }
+}
+
+fn total_size(catalog: Catalog, drafts: [Draft]) -> Int { drafts.sum(draft => draft.size(catalog)) }

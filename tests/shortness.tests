@@ -49,12 +49,34 @@ test "a rare value stays on its axis if its exclusions are shorter than its jobs
   ])
 }
 
-test "a setting that tells only two jobs apart doesn't become an axis" {
+test "families with different settings get a matrix each" {
   expect_recovered([
-    Matrix {
-      axes: axes("a=1,2,3 b=1,2,3"),
-      exclude: [job("a=3 b=3")],
-      include: jobs(["image=old", "a=2 image=new", "a=3 b=3 image=old", "a=3 b=3 image=test"]),
-    },
+    Matrix { axes: axes("browser=chrome,firefox shard=1,2,3") },
+    Matrix { axes: axes("node=18,20,22 os=linux,mac") },
   ])
+}
+
+test "families with different values get a matrix each" {
+  expect_recovered([
+    Matrix { axes: axes("cc=clang,gcc os=bsd,linux std=17,20,23") },
+    Matrix { axes: axes("cc=icx,msvc os=windows std=11,14") },
+  ])
+}
+
+test "a matrix is split only when it's over the limit" {
+  wanted = Matrix { axes: axes("a=1,2,3,4 b=1,2,3,4") }.expand()
+  expect jobmatrix.plan(wanted, 16).size == 1
+  expect jobmatrix.plan(wanted, 15).size == 2
+}
+
+test "the limit counts the jobs that are left after exclusions" {
+  matrix = Matrix { axes: axes("a=1,2,3,4 b=1,2,3,4"), exclude: [job("a=1 b=1")] }
+  expect jobmatrix.plan(matrix.expand(), 15) == [matrix]
+}
+
+test "the limit cuts along axes, into as few matrices as it can" {
+  matrices =
+    jobmatrix.plan(Matrix { axes: axes("a=1,2,3,4,5,6 b=1,2,3,4,5,6 c=1,2,3") }.expand(), 27)
+  expect matrices.size == 4
+  expect matrices.all(matrix => matrix.exclude.is_empty() and matrix.include.is_empty())
 }

@@ -19,6 +19,8 @@ pub data Draft {
 
 pub fn Draft.jobs(self) -> List<JobId> { (@combined + @listed).sorted() }
 
+pub fn Draft.job_count(self) -> Int { @combined.size + @listed.size }
+
 pub fn Draft.axis_names(self, catalog: Catalog) -> List<NameId> {
   @axes.map(values => catalog.name_of(values[0]))
 }

@@ -7,6 +7,7 @@ import ./axes
 import ./catalog { Catalog, JobId }
 import ./draft { Draft }
 import ./fit
+import ./merging
 import ./partitions
 
 // Splitting off a few jobs at a time could take as many levels as there are jobs. Below this
@@ -41,7 +42,8 @@ fn arrange(catalog: Catalog, jobs: [JobId], job_limit: Int, levels: Int) -> List
   }
 
   best = sizes.find_min_by(size => size) else panic("jobs over the limit can always be divided")
-  split = suggestions[best].flat_map(part => arrange(catalog, part, job_limit, levels - 1))
+  pieces = suggestions[best].flat_map(part => arrange(catalog, part, job_limit, levels - 1))
+  split = merging.merge(catalog, pieces, job_limit)
   if is_within_limit {
     shorter(catalog, [fit.thoroughly(catalog, jobs, names)], split)
   } else {

@@ -1,0 +1,111 @@
+"""Reads the package's text with PyYAML, and expands it without any of the package's code."""
+
+import itertools
+import math
+import random
+import unittest
+
+import yaml
+from stet_jobmatrix import Problem, Value, write
+
+
+def to_value(plain):
+    return {bool: Value.bool, int: Value.int, str: Value.text}[type(plain)](plain)
+
+
+def written(jobs, limit=256):
+    return write([{name: to_value(value) for name, value in job.items()} for job in jobs], limit)
+
+
+def strictly_equal(a, b):
+    return type(a) is type(b) and a == b
+
+
+def loosely_equal(a, b):
+    """Compares as the expressions of GitHub Actions do."""
+
+    def number(value):
+        try:
+            return float(value or 0)
+        except ValueError:
+            return math.nan
+
+    if isinstance(a, str) and isinstance(b, str):
+        return a.upper() == b.upper()
+    return number(a) == number(b)
+
+
+def expand(matrix, equal):
+    axes = {name: values for name, values in matrix.items() if name not in ("exclude", "include")}
+
+    def matches(combination, entry):
+        return all(equal(combination[name], value) for name, value in entry.items() if name in axes)
+
+    exclusions = matrix.get("exclude", [])
+    assert all(entry and set(entry) <= set(axes) for entry in exclusions)
+    originals = [c for c in product(**axes) if not any(matches(c, entry) for entry in exclusions)]
+    jobs = [dict(combination) for combination in originals]
+    for entry in matrix.get("include", []):
+        targets = [i for i, combination in enumerate(originals) if matches(combination, entry)]
+        for i in targets:
+            jobs[i].update({name: value for name, value in entry.items() if name not in axes})
+        if not targets:
+            jobs.append(entry)
+    return jobs
+
+
+def product(**axes):
+    if not axes:
+        return []
+    return [dict(zip(axes, values)) for values in itertools.product(*axes.values())]
+
+
+def identity(job):
+    return repr(sorted(job.items()))
+
+
+class WriterTest(unittest.TestCase):
+    def check(self, jobs, limit=256):
+        """Checks the text for these jobs, and returns its matrices."""
+        text = written(jobs, limit)
+        matrices = [document["matrix"] for document in yaml.safe_load_all(text)]
+        for equal in (strictly_equal, loosely_equal):
+            expanded = [expand(matrix, equal) for matrix in matrices]
+            self.assertTrue(all(1 <= len(part) <= limit for part in expanded), text)
+            found = sorted(identity(job) for part in expanded for job in part)
+            self.assertEqual(found, sorted({identity(job) for job in jobs}), text)
+        return matrices
+
+    def test_awkward_texts_read_back_as_names_and_values(self):
+        texts = [
+            *["", " ", "a ", " a", "3.10", "010", "0x1F", "1e3", "1_000", "1:30", ".inf", "-", "~"],
+            *["No", "ON", "y", "Null", "True", "2027-01-09", "<<", "=", "---", "a: b", "a #b", "a,b"],
+            *["[a]", "{a}", "*a", "&a", "!a", "${{ a }}", "'", '"', "\\n", "é", "\U0001f600"],
+            *["include", "exclude", "matrix", "\u2028", "\u2029", "\ufeff", "\ufffe", "\uffff"],
+            *["a" * 1024, "a" * 1025, " " * 1022, " " * 1023],
+            *[f"a{chr(code)}b" for code in range(0xA1)],
+        ]
+        for text in texts:
+            with self.subTest(text=text):
+                self.check(product(**{text: [text, "other"], "z": [1, 2]}))
+                self.check([{text: text}, {"p": 1}, {"q": 1}, {"r": 1}])
+
+    def test_random_jobs_with_lookalike_values(self):
+        rng = random.Random(1)
+        values = ["debug", "Debug", "release", 1, "1", True, 0, "", False, 2, "2.0", 3, "x", "z"]
+        for _ in range(300):
+            axes = {name: rng.sample(values, rng.randint(1, 4)) for name in "abc"}
+            jobs = [job for job in product(**axes) if rng.random() < 0.85]
+            for job in jobs:
+                if job["a"] is axes["a"][0]:
+                    job["extra"] = job["b"]
+                if rng.random() < 0.03:
+                    del job["c"]
+            self.check(jobs, rng.choice([1, 5, 20, 256]))
+
+    def test_a_problem_is_raised(self):
+        self.assertRaises(Problem.empty_job, written, [{}])
+
+
+if __name__ == "__main__":
+    unittest.main()

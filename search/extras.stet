@@ -1,7 +1,16 @@
 // Writes the settings that the axes determine, as additions that go into the combinations.
+//
+// A later addition overrides an earlier one. So one value of each setting may be written first, as
+// a default with broad conditions, and the others after it with exact ones.
 
 import ./catalog { Catalog, Column, Entry, JobId, SettingId }
 import ./grid { Cell, Grid, Mark, Pattern }
+
+// Each trial covers the grid again, so only the values that take the most text get one.
+const max_default_trials = 3
+
+// Additions whose order doesn't matter. Settings with the same condition on the axes share one.
+type Layer { by_condition: Map<Entry, Entry> = Map() }
 
 // Returns additions that give each of the jobs its settings in these columns. Each job has to be at
 // the cell with the same index, and all other cells have to be excluded.
@@ -12,8 +21,7 @@ pub fn additions(
   cells: [Cell],
   columns: [Column],
 ) -> List<Entry> {
-  // Settings with the same condition on the axes share an addition.
-  var by_condition = Map<Entry, Entry>(), marks = List.filled(grid.size, Mark.free)
+  var defaults = Layer {}, overrides = Layer {}, marks = List.filled(grid.size, Mark.free)
   for column in columns {
     for i, job in jobs {
       marks[cells[i]] = if catalog.lookup(job, column.name) is some(id) {
@@ -23,46 +31,55 @@ pub fn additions(
       }
     }
 
-    var patterns = grid.cover(marks, entry => catalog.entry_size(entry))
-
-    // An addition can override a setting but can't remove it, so a default has to suit every job.
-    if column.job_count == jobs.size and best_default(catalog, patterns, by_condition) is some(id) {
-      patterns.retain(pattern => pattern.label != id)
-      patterns.push(Pattern { label: id, settings: [] })
+    var exact = grid.cover(marks, entry => catalog.entry_size(entry))
+    var as_default = List<Pattern>(), best_saving = 0
+    for (id, exact_size) in overrides.costliest_values(catalog, exact) {
+      broad = grid.cover(marks_for_default(marks, id), entry => catalog.entry_size(entry))
+      saving = exact_size - broad.sum(pattern => defaults.added_size(catalog, pattern))
+      if saving > best_saving {
+        as_default = broad
+        best_saving = saving
+      }
     }
 
-    for pattern in patterns {
-      by_condition.get_or_insert(pattern.settings, []).push(pattern.label)
-    }
+    if as_default.first() is some(first) { exact.retain(pattern => pattern.label != first.label) }
+    defaults.add(as_default)
+    overrides.add(exact)
   }
 
-  // The defaults have an empty condition, which sorts first, so the others override them.
-  by_condition.keys().sorted().map(condition => condition + by_condition[condition])
+  defaults.entries() + overrides.entries()
 }
 
-// Returns the value that would save the most as the default, if any would save something.
-fn best_default(
-  catalog: Catalog,
-  patterns: [Pattern],
-  by_condition: Map<Entry, Entry>,
-) -> SettingId? {
-  var savings = Map<SettingId, Int>()
+// A default may spread over the other values, which override it. It still has to avoid the jobs
+// that lack the setting, since no addition can remove one.
+fn marks_for_default(marks: [Mark], id: SettingId) -> List<Mark> {
+  marks.map(mark => if mark is :cover(other) and other != id { Mark.free } else { mark })
+}
+
+// Returns the values that are worth trying as the default, with the bytes that their patterns add.
+fn Layer.costliest_values(self, catalog: Catalog, patterns: [Pattern]) -> List<(SettingId, Int)> {
+  var sizes = Map<SettingId, Int>()
   for pattern in patterns {
-    as_default = added_size(catalog, Pattern { label: pattern.label, settings: [] }, by_condition)
-    savings.get_or_insert(pattern.label, -as_default) += added_size(catalog, pattern, by_condition)
+    sizes.get_or_insert(pattern.label, 0) += @added_size(catalog, pattern)
   }
 
-  (id, saving) = try savings.into_list().max_by(((_, each)) => each)
-  if saving > 0 { id } else { none }
+  // With only one value, there's nothing for a default to spread over.
+  if sizes.size == 1 { return [] }
+  sizes.into_list().sorted_by(((_, size)) => -size).first_items(max_default_trials).list()
 }
 
-// The bytes that the pattern would add, which are few if an addition already has its condition.
-fn added_size(catalog: Catalog, pattern: Pattern, by_condition: Map<Entry, Entry>) -> Int {
-  condition_size = if by_condition.has(pattern.settings) {
-    0
-  } else {
-    catalog.entry_size(pattern.settings)
-  }
-
+fn Layer.added_size(self, catalog: Catalog, pattern: Pattern) -> Int {
+  is_shared = @by_condition.has(pattern.settings)
+  condition_size = if is_shared { 0 } else { catalog.entry_size(pattern.settings) }
   condition_size + catalog.size_in_entry(pattern.label)
+}
+
+fn Layer.add(edit self, patterns: [Pattern]) {
+  for pattern in patterns {
+    @by_condition.get_or_insert(pattern.settings, []).push(pattern.label)
+  }
+}
+
+fn Layer.entries(self) -> List<Entry> {
+  @by_condition.keys().sorted().map(condition => condition + @by_condition[condition])
 }

@@ -59,3 +59,12 @@ test "a setting that every combination has is an axis, if its name allows" {
   expect laid_out(jobs(["a=1 include=1 x=1", "a=2 include=1 x=1"]), 1)
     == Matrix { axes: axes("a=1,2 x=1"), include: [job("include=1")] }
 }
+
+test "a default can apply to only some combinations" {
+  matrix = Matrix {
+    axes: axes("a=1,2 b=1,2,3 c=1,2"),
+    include: jobs(["a=2 x=2", "a=2 b=1 c=1 x=1"]),
+  }
+
+  expect laid_out(matrix.expand(), 3) == matrix
+}

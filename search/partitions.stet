@@ -20,6 +20,8 @@ pub fn suggest(catalog: Catalog, whole: Draft, axes: [NameId], job_limit: Int) -
 
   for name in dividing_names(catalog, jobs) {
     by_value = jobs.group_by(job => catalog.lookup(job, name)).values()
+    if 2 * by_value.size <= jobs.size { found.push(by_value) }
+
     alike = by_value.group_by(group => company(catalog, group, axes, name)).values()
     families = alike.map(groups => groups.flatten())
     found.push(families)

@@ -80,3 +80,13 @@ test "the limit cuts along axes, into as few matrices as it can" {
   expect matrices.size == 4
   expect matrices.all(matrix => matrix.exclude.is_empty() and matrix.include.is_empty())
 }
+
+test "an axis is split up if every condition would have to name it" {
+  matrices = [1, 2, 3, 4].map(version => Matrix {
+    axes: axes("a=1,2,3,4 b=1,2 interpreter_version={version}"),
+    include: List.filled_by(8, i => job("a={1 + i / 2} b={1 + i % 2} id={8 * version + i}")),
+  })
+
+  wanted = matrices.flat_map(matrix => matrix.expand())
+  expect jobmatrix.plan(wanted).size >= 4
+}

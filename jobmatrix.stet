@@ -39,12 +39,24 @@ export fn write(jobs: [Settings], job_limit: Int = default_job_limit) -> Text fa
 // Returns matrices that together give each of the jobs once, and no others. None of them gives more
 // than `job_limit` jobs.
 export fn plan(jobs: [Settings], job_limit: Int = default_job_limit) -> List<Matrix> fails Problem {
+  claim fails == (job_limit < 1 or jobs.any(job => job.is_empty()))
+  claim if succeeds {
+    every one in result { one.expand().size <= job_limit }
+  }
+
+  claim if succeeds {
+    every job in jobs { expand(result).count(other => other == job) == 1 }
+  }
+
+  claim if succeeds {
+    every job in expand(result) { jobs.has(job) }
+  }
+
   if job_limit < 1 { fail :limit_too_low(job_limit) }
   if jobs.find_where(job => job.is_empty()) is some(index) { fail :empty_job(index) }
 
-  wanted = canonical.distinct_jobs(jobs)
-  matrices = search.propose(wanted, job_limit)
-  if not verify.is_exact(matrices, wanted, job_limit) {
+  matrices = search.propose(canonical.distinct_jobs(jobs), job_limit)
+  if not verify.is_exact(matrices, jobs, job_limit) {
     panic("a bug in jobmatrix: the matrices don't give the wanted jobs within the limit")
   }
 
@@ -53,3 +65,6 @@ export fn plan(jobs: [Settings], job_limit: Int = default_job_limit) -> List<Mat
 
 // Returns one matrix as a YAML document, whose only key is "matrix".
 export fn to_yaml(one: Matrix) -> Text { yaml.document(one) }
+
+// Returns the jobs that the matrices give between them.
+export fn expand(matrices: [Matrix]) -> List<Settings> { matrix.expand_all(matrices) }

@@ -27,18 +27,134 @@ pub fn Setting.value(self) -> Value {
 }
 
 pub fn sorted_job(job: Settings) -> Job {
+  claim describes(result, job)
+
   var settings = job.map((name, value) => Setting(name, value))
+  prove every setting in settings { is_from(setting, job) }
+  prove every name, value in job { settings.has(Setting(name, value)) }
+  prove every j in 0..settings.size {
+    every i in 0..j { settings[i] != settings[j] }
+  }
+
   settings.sort()
+  prove every setting in settings { is_from(setting, job) }
+  prove every name, value in job { settings.has(Setting(name, value)) }
+  prove every j in 0..settings.size {
+    every i in 0..j { settings[i] != settings[j] }
+  }
+
   settings
 }
 
+pub fn sorted_jobs(jobs: [Settings]) -> List<Job> {
+  claim result.size == jobs.size and every i, job in jobs { describes(result[i], job) }
+
+  jobs.map(job => sorted_job(job))
+}
+
 pub fn distinct_jobs(jobs: [Settings]) -> List<Job> {
-  var sorted = jobs.map(job => sorted_job(job))
+  claim describes_all(result, jobs)
+
+  var sorted = sorted_jobs(jobs)
   sorted.sort()
+  prove every form in sorted {
+    any job in jobs { describes(form, job) }
+  }
+
+  prove every job in jobs {
+    any form in sorted { describes(form, job) }
+  }
+
+  prove sorted.sorted((a, b) => a < b)
   sorted.dedup()
+  prove every form in sorted {
+    any job in jobs { describes(form, job) }
+  }
+
+  prove every job in jobs {
+    any form in sorted { describes(form, job) }
+  }
+
+  proof rising_is_sorted(sorted)
   sorted
 }
 
 pub fn to_settings(settings: [Setting]) -> Settings {
   Map.of(settings, setting => (setting.name, setting.value()))
+}
+
+spec fn is_from(setting: Setting, job: Settings) -> Bool {
+  job.get(setting.name) is some(value) and setting == Setting(setting.name, value)
+}
+
+// Whether `sorted` is the sorted form of the job.
+pub spec fn describes(sorted: [Setting], job: Settings) -> Bool {
+  opaque
+
+  sorted.strictly_sorted((a, b) => a < b)
+    and (every setting in sorted { is_from(setting, job) })
+    and every name, value in job { sorted.has(Setting(name, value)) }
+}
+
+// Whether `sorted` has the sorted form of each of the jobs once, in order, and nothing else.
+pub spec fn describes_all(sorted: [Job], jobs: [Settings]) -> Bool {
+  sorted.strictly_sorted((a, b) => a < b)
+    and (every form in sorted {
+      any job in jobs { describes(form, job) }
+    })
+    and every job in jobs {
+      any form in sorted { describes(form, job) }
+    }
+}
+
+// Two jobs have the same sorted form exactly when they have the same settings.
+pub proof fn forms_are_faithful(form_a: [Setting], a: Settings, form_b: [Setting], b: Settings) {
+  about describes(form_a, a), describes(form_b, b)
+
+  require describes(form_a, a), describes(form_b, b)
+
+  claim (form_a == form_b) == (a == b)
+
+  if a == b {
+    prove every setting in form_a { form_b.has(setting) }
+    prove every setting in form_b { form_a.has(setting) }
+    same_members_sorted(form_a, form_b, (x, y) => x < y)
+  } else if form_a == form_b {
+    prove every name, value in a { b.get(name) == value }
+    prove every name, value in b { a.get(name) == value }
+  }
+}
+
+pub proof fn order_is_lost(forms_a: [Job], a: [Settings], forms_b: [Job], b: [Settings]) {
+  require describes_all(forms_a, a), describes_all(forms_b, b)
+  require every job in a { b.has(job) }
+  require every job in b { a.has(job) }
+  claim identical(forms_a, forms_b)
+
+  has_every_form(forms_a, a, forms_b, b)
+  has_every_form(forms_b, b, forms_a, a)
+  same_members_sorted(forms_a, forms_b, (x, y) => x < y)
+}
+
+proof fn has_every_form(forms_a: [Job], a: [Settings], forms_b: [Job], b: [Settings]) {
+  require describes_all(forms_a, a), describes_all(forms_b, b)
+  require every job in a { b.has(job) }
+  claim every form in forms_a { forms_b.has(form) }
+}
+
+proof fn rising_is_sorted(forms: [Job]) {
+  require every j in 1..forms.size { forms[j - 1] < forms[j] }
+  claim forms.strictly_sorted((a, b) => a < b)
+
+  if forms.size > 1 {
+    last = forms.size - 1
+    rising_is_sorted(forms[..last])
+    prove every i in 0..last { forms[i] < forms[last] and not (forms[last] < forms[i]) } by {
+      jobs_are_ordered(forms[i], forms[last - 1], forms[last])
+    }
+  }
+}
+
+proof fn jobs_are_ordered(a: Job, b: Job, c: Job) {
+  claim if (a == b or a < b) and b < c { a < c and not (c < a) }
 }

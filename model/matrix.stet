@@ -37,6 +37,10 @@ export fn Matrix.expand(self) -> List<Settings> {
   combined + added
 }
 
+pub fn expand_all(matrices: [Matrix]) -> List<Settings> {
+  matrices.flat_map(matrix => matrix.expand())
+}
+
 fn combinations(axes: Map<Text, List<Value>>) -> List<Settings> {
   if axes.is_empty() { return [] }
 

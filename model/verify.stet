@@ -1,18 +1,70 @@
 // The check that every plan has to pass before a caller gets it.
 
-import ./canonical { Job, sorted_job }
-import ./matrix { Matrix }
+import ./canonical { Job, describes, describes_all }
+import ./matrix { Matrix, Settings, expand_all }
 
 // Whether the matrices give each wanted job once and no others, and each keeps to the limit.
-// `wanted` has to be sorted, with no repeats.
-pub fn is_exact(matrices: [Matrix], wanted: [Job], job_limit: Int) -> Bool {
-  var found = List<Job>()
-  for matrix in matrices {
-    jobs = matrix.expand()
-    if jobs.size > job_limit { return false }
-    found.append(jobs.map(job => sorted_job(job)))
+pub fn is_exact(matrices: [Matrix], wanted: [Settings], job_limit: Int) -> Bool {
+  claim if result {
+    every matrix in matrices { matrix.expand().size <= job_limit }
   }
 
-  found.sort()
-  found == wanted
+  claim if result { is_each_once(expand_all(matrices), wanted) }
+
+  matrices.all(matrix => matrix.expand().size <= job_limit)
+    and has_each_once(expand_all(matrices), wanted)
+}
+
+pub spec fn is_each_once(found: [Settings], wanted: [Settings]) -> Bool {
+  (every job in wanted { found.count(other => other == job) == 1 })
+    and every job in found { wanted.has(job) }
+}
+
+fn has_each_once(found: [Settings], wanted: [Settings]) -> Bool {
+  claim if result { is_each_once(found, wanted) }
+
+  found_forms = canonical.sorted_jobs(found)
+  wanted_forms = canonical.distinct_jobs(wanted)
+  spec unsorted = found_forms
+  if found_forms.sorted() != wanted_forms { return false }
+
+  proof same_forms_mean_same_jobs(unsorted, found, wanted_forms, wanted)
+  true
+}
+
+proof fn same_forms_mean_same_jobs(
+  found_forms: [Job],
+  found: [Settings],
+  wanted_forms: [Job],
+  wanted: [Settings],
+) {
+  require found_forms.size == found.size, every i, job in found { describes(found_forms[i], job) }
+  require describes_all(wanted_forms, wanted), is_permutation(wanted_forms, found_forms)
+  claim is_each_once(found, wanted)
+
+  prove every form in found_forms { wanted_forms.has(form) }
+  prove every form in wanted_forms { found_forms.has(form) }
+  prove every j in 0..found.size {
+    every i in 0..j { found_forms[i] != found_forms[j] }
+  }
+
+  prove every j in 0..found.size {
+    every i in 0..j { found[i] != found[j] }
+  }
+
+  prove every job in found { wanted.has(job) }
+  prove every job in wanted { found.has(job) }
+  prove every job in wanted { found.count(other => other == job) == 1 } by {
+    counted_once(found, job)
+  }
+}
+
+proof fn counted_once(jobs: [Settings], job: Settings) {
+  require every j in 0..jobs.size {
+    every i in 0..j { jobs[i] != jobs[j] }
+  }
+
+  claim jobs.count(other => other == job) == Int(jobs.has(job))
+
+  if jobs.size > 0 { counted_once(jobs[..jobs.size - 1], job) }
 }

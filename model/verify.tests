@@ -1,8 +1,7 @@
-import ./canonical { distinct_jobs }
 import ./samples { axes, job, jobs }
 
 fn accepts(matrices: [Matrix], job_limit: Int = 9) -> Bool {
-  is_exact(matrices, distinct_jobs(jobs(["a=1", "a=2"])), job_limit)
+  is_exact(matrices, jobs(["a=1", "a=2"]), job_limit)
 }
 
 test "the check accepts the wanted jobs, in any order and any number of matrices" {

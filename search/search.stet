@@ -25,7 +25,9 @@ pub fn propose(wanted: [Job], job_limit: Int) -> List<Matrix> {
   drafts.sorted_by(draft => draft.jobs()).map(draft => draft.to_matrix(catalog))
 }
 
-fn arrange(catalog: Catalog, jobs: [JobId], job_limit: Int, levels: Int) -> List<Draft> {
+fn arrange(catalog: Catalog, jobs: [JobId], job_limit: Int, levels: Size) -> List<Draft> {
+  decreases levels
+
   if levels == 0 {
     return jobs.chunks(job_limit).map(part => fit.quickly(catalog, part))
   }
@@ -42,6 +44,8 @@ fn arrange(catalog: Catalog, jobs: [JobId], job_limit: Int, levels: Int) -> List
   }
 
   best = sizes.find_min_by(size => size) else panic("jobs over the limit can always be divided")
+
+  // allow(deep-input): it goes at most max_levels deep.
   pieces = suggestions[best].flat_map(part => arrange(catalog, part, job_limit, levels - 1))
   split = merging.merge(catalog, pieces, job_limit)
   if is_within_limit {

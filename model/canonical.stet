@@ -26,23 +26,11 @@ pub fn Setting.value(self) -> Value {
   }
 }
 
-pub fn sorted_job(job: Settings) -> Job {
+fn sorted_job(job: Settings) -> Job {
   claim describes(result, job)
 
   var settings = job.map((name, value) => Setting(name, value))
-  prove every setting in settings { is_from(setting, job) }
-  prove every name, value in job { settings.has(Setting(name, value)) }
-  prove every j in 0..settings.size {
-    every i in 0..j { settings[i] != settings[j] }
-  }
-
   settings.sort()
-  prove every setting in settings { is_from(setting, job) }
-  prove every name, value in job { settings.has(Setting(name, value)) }
-  prove every j in 0..settings.size {
-    every i in 0..j { settings[i] != settings[j] }
-  }
-
   settings
 }
 
@@ -57,24 +45,8 @@ pub fn distinct_jobs(jobs: [Settings]) -> List<Job> {
 
   var sorted = sorted_jobs(jobs)
   sorted.sort()
-  prove every form in sorted {
-    any job in jobs { describes(form, job) }
-  }
-
-  prove every job in jobs {
-    any form in sorted { describes(form, job) }
-  }
-
   prove sorted.sorted((a, b) => a < b)
   sorted.dedup()
-  prove every form in sorted {
-    any job in jobs { describes(form, job) }
-  }
-
-  prove every job in jobs {
-    any form in sorted { describes(form, job) }
-  }
-
   proof rising_is_sorted(sorted)
   sorted
 }
@@ -121,16 +93,17 @@ pub proof fn forms_are_faithful(form_a: [Setting], a: Settings, form_b: [Setting
     same_members_sorted(form_a, form_b, (x, y) => x < y)
   } else if form_a == form_b {
     prove every name, value in a { b.get(name) == value }
-    prove every name, value in b { a.get(name) == value }
   }
 }
 
+// Two lists of the same jobs have the same sorted form.
 pub proof fn order_is_lost(forms_a: [Job], a: [Settings], forms_b: [Job], b: [Settings]) {
   require describes_all(forms_a, a), describes_all(forms_b, b)
   require every job in a { b.has(job) }
   require every job in b { a.has(job) }
   claim identical(forms_a, forms_b)
 
+  // Each has all the forms of the other, and there's only one way to sort those.
   has_every_form(forms_a, a, forms_b, b)
   has_every_form(forms_b, b, forms_a, a)
   same_members_sorted(forms_a, forms_b, (x, y) => x < y)
@@ -149,12 +122,6 @@ proof fn rising_is_sorted(forms: [Job]) {
   if forms.size > 1 {
     last = forms.size - 1
     rising_is_sorted(forms[..last])
-    prove every i in 0..last { forms[i] < forms[last] and not (forms[last] < forms[i]) } by {
-      jobs_are_ordered(forms[i], forms[last - 1], forms[last])
-    }
+    prove every i in 0..last { forms[i] < forms[last] and not (forms[last] < forms[i]) }
   }
-}
-
-proof fn jobs_are_ordered(a: Job, b: Job, c: Job) {
-  claim if (a == b or a < b) and b < c { a < c and not (c < a) }
 }

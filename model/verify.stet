@@ -42,18 +42,10 @@ proof fn same_forms_mean_same_jobs(
   require describes_all(wanted_forms, wanted), is_permutation(wanted_forms, found_forms)
   claim is_each_once(found, wanted)
 
-  prove every form in found_forms { wanted_forms.has(form) }
-  prove every form in wanted_forms { found_forms.has(form) }
   prove every j in 0..found.size {
     every i in 0..j { found_forms[i] != found_forms[j] }
   }
 
-  prove every j in 0..found.size {
-    every i in 0..j { found[i] != found[j] }
-  }
-
-  prove every job in found { wanted.has(job) }
-  prove every job in wanted { found.has(job) }
   prove every job in wanted { found.count(other => other == job) == 1 } by {
     counted_once(found, job)
   }

@@ -65,9 +65,9 @@ fn better_axes(catalog: Catalog, jobs: [JobId], first_axes: [NameId]) -> List<Na
   names
 }
 
-// Returns the values of one axis that use the smallest share of their combinations, if their jobs
-// had better be listed. With `keeps_rare`, that's only if there are too many combinations in all.
-// Each job has to have every axis.
+// Returns values that use the smallest share of their combinations, if their jobs had better be
+// listed. With `keeps_rare`, that's only if there are too many combinations in all. Each job has to
+// have every axis.
 fn values_to_drop(
   catalog: Catalog,
   jobs: [JobId],
@@ -95,7 +95,12 @@ fn values_to_drop(
   // can afford to leave more of its combinations unused.
   is_worth_it = keeps_rare or 2.0 * F64(uses) * F64(uses) >= combinations / F64(counts.size)
   if is_worth_it and combinations <= max_combinations_per_job * F64(jobs.size) { return none }
-  Set.of(counts.filter_map((id, count) => if count == uses { id } else { none }))
+
+  // With hundreds of flags that are each set in one job, a round for each axis would be too slow.
+  tied = varied.filter(other => other.size == counts.size and lowest(other) == uses)
+  Set.of(tied.first_items(max(tied.size / 2, 1)).flat_map(other => {
+    other.filter_map((id, count) => if count == uses { id } else { none })
+  }))
 }
 
 fn lowest(counts: Map<SettingId, Int>) -> Int {

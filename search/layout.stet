@@ -1,6 +1,6 @@
 // Writes jobs as one matrix, once its axes have been chosen.
 
-import ./catalog { Catalog, Column, Entry, JobId, NameId, SettingId }
+import ./catalog { Catalog, Column, Entry, JobId, NameId }
 import ./draft { Draft }
 import ./extras
 import ./grid { Cell, Grid, Mark }
@@ -28,25 +28,27 @@ pub fn combinable(catalog: Catalog, jobs: [JobId], axes: [NameId]) -> List<JobId
 // Returns a matrix in which the `combined` jobs are combinations, and the other jobs are listed.
 // They have to be some of those that `combinable` returns. A listed job's combination is excluded.
 pub fn lay_out(catalog: Catalog, jobs: [JobId], axes: [NameId], combined: [JobId]) -> Draft {
-  var values = List<List<SettingId>>(), names = List<NameId>(), determined = List<Column>()
+  var on_axes = List<Column>(), determined = List<Column>()
   for column in catalog.columns(combined) {
     // A setting that all of the combinations share reads best as an axis with one value.
     is_shared = column.values.size == 1 and column.job_count == combined.size
     if axes.has(column.name) or (is_shared and catalog.can_be_axis(column.name)) {
-      values.push(column.values)
-      names.push(column.name)
+      on_axes.push(column)
     } else {
       determined.push(column)
     }
   }
 
-  if names.is_empty() { return Draft { listed: jobs } }
+  if on_axes.is_empty() { return Draft { listed: jobs } }
 
-  grid = Grid(values)
+  // No pattern needs an axis that has only one value.
+  varied = on_axes.filter(column => column.values.size > 1)
+  names = varied.map(column => column.name)
+  grid = Grid(varied.map(column => column.values))
   cells = combined.map(job => grid.cell(catalog.select(job, names)))
   is_combined = Set.of(combined)
   Draft {
-    axes: values,
+    axes: on_axes.map(column => column.values),
     exclusions: exclusions(catalog, grid, cells),
     extras: extras.additions(catalog, grid, combined, cells, determined),
     combined,

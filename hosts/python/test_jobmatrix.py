@@ -103,6 +103,17 @@ class WriterTest(unittest.TestCase):
                     del job["c"]
             self.check(jobs, rng.choice([1, 5, 20, 256]))
 
+    def test_ten_thousand_combinations_fill_the_fewest_matrices(self):
+        digits = list(range(10))
+        self.assertEqual(len(self.check(product(a=digits, b=digits, c=digits, d=digits))), 40)
+
+    def test_a_thousand_jobs_with_no_pattern(self):
+        rng = random.Random(2)
+        self.check([{name: rng.randrange(5) for name in "abcdefgh"} for _ in range(1000)])
+
+    def test_a_hundred_flags_that_are_each_set_in_one_job(self):
+        self.check([{f"flag{k}": k == i for k in range(100)} for i in range(100)])
+
     def test_a_problem_is_raised(self):
         self.assertRaises(Problem.empty_job, written, [{}])
 

@@ -12,3 +12,11 @@
 4. The order of my jobs, and of the settings in each, doesn't change the text.
 5. A YAML reader gets back my names and values, each with its type.
 6. The text is never longer than a plain list of my jobs would be.
+
+## Other rules
+- "Shorter" means fewer bytes of text. A split that saves only a few bytes is still made.
+- A name is never an axis if a service could misread it as one. That covers `include` and `exclude`, names that differ only in case, and a name with two values that compare as equal when case and type are ignored, such as `Debug` and `debug`, or `1` and `"1"`. Such settings are written in additions.
+- Texts are written as they're given. An expression such as `${{ x }}` is left for the service to evaluate, and counts as different from every other value.
+- Axes are in order of their names, by bytes. Their values are sorted too: Bools, then numbers, then texts.
+- A matrix's axes have at most 32 combinations for each job that it gives.
+- An empty list of jobs gives no matrices, and an empty text.

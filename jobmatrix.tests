@@ -22,3 +22,9 @@ test "a limit that leaves no room for a job is refused" {
 test "the limit can be as large as an Int" {
   expect plan(jobs(["a=1", "a=2"]), Int.max_value()).size == 1
 }
+
+test "by default, a matrix may have the 256 jobs that GitHub Actions allows, and no more" {
+  numbered = List.filled_by(257, i => job("shard={i}"))
+  expect plan(numbered[..256]).size == 1 and plan(numbered).size == 2
+  expect write(numbered[..256]).count("matrix:") == 1 and write(numbered).count("matrix:") == 2
+}

@@ -25,6 +25,22 @@ pub fn axes(line: Str) -> Map<Text, List<Value>> {
   by_name
 }
 
+// Returns each way to set some chains of flags, where a flag can only be on if the one before it
+// is. Every job also has the same long script, which makes it costly to list a job or to split
+// them.
+pub fn chains(lengths: [Int]) -> List<Settings> {
+  var lines: List<Text> = ["script={"x".repeat(500)}"]
+  for chain, length in lengths {
+    choices = List.filled_by(length + 1, on => {
+      List.filled_by(length, i => "flag{chain}{i}={i < on}").join(" ")
+    })
+
+    lines = lines.flat_map(line => choices.map(choice => "{line} {choice}"))
+  }
+
+  lines.map(line => job(line))
+}
+
 fn value(word: Str) -> Value {
   if word.to_int() is some(number) { return :int(number) }
   if word == "true" or word == "false" { :bool(word == "true") } else { :text(word) }

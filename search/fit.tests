@@ -15,3 +15,14 @@ test "a setting that tells only two jobs apart doesn't become an axis" {
   jobs = catalog.all_jobs()
   expect thoroughly(catalog, jobs, axes.guess(catalog, jobs)).to_matrix(catalog) == matrix
 }
+
+test "a matrix may have 32 combinations for each job, and no more" {
+  // Ten flags have 1,024 combinations. These are 32 of them, and then 27.
+  expect fitted_on_all_flags([3, 7]).listed.is_empty()
+  expect not fitted_on_all_flags([2, 8]).listed.is_empty()
+}
+
+fn fitted_on_all_flags(chains: [Int]) -> Draft {
+  catalog = Catalog(canonical.distinct_jobs(samples.chains(chains)))
+  on_axes(catalog, catalog.all_jobs(), List.filled_by(chains.sum(), name => name), keeps_rare: true)
+}

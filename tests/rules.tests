@@ -1,6 +1,7 @@
 // Tries the rules in NOTES.md on generated lists of jobs.
 import jobmatrix { Matrix, Settings, Value }
 import random
+import ../model/samples { chains }
 
 type Limit = Int where 1 <= it <= 40
 
@@ -26,6 +27,14 @@ test "the rules hold for the jobs of hand-written matrices" (limit: Limit, seed:
   for _ in 0..=rng.below(2) { jobs.append(random_matrix(edit rng).expand()) }
   expect_rules(jobs, each(Int(limit), 256), seed)
 }
+
+// These are 250 of 8,192 combinations, which is just over 32 for each. A few exclusions describe
+// them, so one matrix would be the shortest.
+test "the rules hold for jobs that are slightly too sparse for one matrix" {
+  expect_rules(chains([4, 4, 4, 1]), 256, 0)
+}
+
+fn combination_count(matrix: Matrix) -> Int { Matrix { axes: matrix.axes }.expand().size }
 
 fn random_matrix(edit rng: random.Rng) -> Matrix {
   var matrix = Matrix {}
@@ -57,6 +66,7 @@ fn expect_rules(jobs: [Settings], limit: Int, seed: u64) {
   expect jobs.all(job => run.count(other => other == job) == 1)
   expect run.all(job => jobs.has(job))
   expect matrices.all(matrix => 1 <= matrix.expand().size <= limit)
+  expect matrices.all(matrix => combination_count(matrix) <= 32 * matrix.expand().size)
 
   text = jobmatrix.write(jobs, limit)
   expect text == jobmatrix.write(shuffled(jobs, seed), limit)

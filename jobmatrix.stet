@@ -5,6 +5,7 @@ pub module
 
 import ./model/canonical
 import ./model/matrix
+import ./model/reading
 import ./model/verify
 import ./model/yaml
 import ./search/search
@@ -33,6 +34,11 @@ Problem is Shown {
 
 // Returns the YAML for `plan(jobs, job_limit)`, with one document for each matrix.
 export fn write(jobs: [Settings], job_limit: Int = default_job_limit) -> Text fails Problem {
+  claim fails == (job_limit < 1 or jobs.any(job => job.is_empty()))
+
+  // The text reads back as plan's matrices, so what's claimed of those is true of the text.
+  claim if succeeds { reading.says(result, plan(jobs, job_limit)) }
+
   yaml.documents(plan(jobs, job_limit))
 }
 
@@ -52,6 +58,10 @@ export fn plan(jobs: [Settings], job_limit: Int = default_job_limit) -> List<Mat
     every job in expand(result) { jobs.has(job) }
   }
 
+  claim if succeeds {
+    every one in result { yaml.is_writable(one) }
+  }
+
   if job_limit < 1 { fail :limit_too_low(job_limit) }
   if jobs.find_where(job => job.is_empty()) is some(index) { fail :empty_job(index) }
 
@@ -64,7 +74,11 @@ export fn plan(jobs: [Settings], job_limit: Int = default_job_limit) -> List<Mat
 }
 
 // Returns one matrix as a YAML document, whose only key is "matrix".
-export fn to_yaml(one: Matrix) -> Text { yaml.document(one) }
+export fn to_yaml(one: Matrix) -> Text {
+  claim if yaml.is_writable(one) { reading.says(result, [one]) }
+
+  yaml.document(one)
+}
 
 // Returns the jobs that the matrices give between them.
 export fn expand(matrices: [Matrix]) -> List<Settings> { matrix.expand_all(matrices) }

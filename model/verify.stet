@@ -2,17 +2,33 @@
 
 import ./canonical { Job, describes, describes_all }
 import ./matrix { Matrix, Settings, expand_all }
+import ./yaml
 
-// Whether the matrices give each wanted job once and no others, and each keeps to the limit.
+// Whether the matrices give each wanted job once and no others, and each keeps to the limit and can
+// be written as text.
 pub fn is_exact(matrices: [Matrix], wanted: [Settings], job_limit: Int) -> Bool {
   claim if result {
     every matrix in matrices { matrix.expand().size <= job_limit }
   }
 
   claim if result { is_each_once(expand_all(matrices), wanted) }
+  claim if result {
+    every matrix in matrices { yaml.is_writable(matrix) }
+  }
 
-  matrices.all(matrix => matrix.expand().size <= job_limit)
+  matrices.all(matrix => can_be_written(matrix) and matrix.expand().size <= job_limit)
     and has_each_once(expand_all(matrices), wanted)
+}
+
+fn can_be_written(matrix: Matrix) -> Bool {
+  claim result == yaml.is_writable(matrix)
+
+  matrix != Matrix {}
+    and matrix.axes.all(
+      (name, values) => name != "exclude" and name != "include" and values.size > 0
+    )
+    and matrix.exclude.all(entry => not entry.is_empty())
+    and matrix.include.all(entry => not entry.is_empty())
 }
 
 pub spec fn is_each_once(found: [Settings], wanted: [Settings]) -> Bool {

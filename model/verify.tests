@@ -21,3 +21,10 @@ test "the check refuses a job that's lost, extra, repeated or changed" {
 test "the check refuses a matrix that's over the limit, counting its additions" {
   expect not accepts([Matrix { axes: axes("a=1"), include: [job("a=2")] }], job_limit: 1)
 }
+
+test "the check refuses a matrix that would mean something else as text" {
+  section = each("exclude", "include")
+  expect not is_exact([Matrix { axes: axes("{section}=1") }], [job("{section}=1")], 9)
+  expect not accepts([Matrix { axes: axes("a=1,2") }, Matrix {}])
+  expect not accepts([Matrix { axes: axes("a=1,2"), include: [job("")] }])
+}

@@ -1,6 +1,9 @@
 // Writes matrices as YAML that means the same in versions 1.1 and 1.2 of the format.
 
+part proofs/yaml
+
 import ./matrix { Matrix, Settings, Value }
+import ./reading
 
 // YAML needs a "?" before a key that's written with more characters than this.
 const max_implicit_key_size = 1024
@@ -11,39 +14,80 @@ const plain_characters =
 // Without quotes, these would be read as Bools or as null.
 const reserved_words: List<Text> = ["y", "n", "yes", "no", "on", "off", "true", "false", "null"]
 
-// Returns one YAML document for each matrix.
-pub fn documents(matrices: [Matrix]) -> Text { matrices.map(each => document(each)).join("---\n") }
+// Whether a matrix has something in it, no part that's empty and no axis with a section's name.
+pub spec fn is_writable(matrix: Matrix) -> Bool {
+  matrix.axes.size + matrix.exclude.size + matrix.include.size > 0
+    and (every name, values in matrix.axes { is_writable_axis(name, values) })
+    and (every entry in matrix.exclude { not entry.is_empty() })
+    and every entry in matrix.include { not entry.is_empty() }
+}
 
-pub fn document(matrix: Matrix) -> Text {
-  var out = "matrix:\n"
-  for name, values in matrix.axes {
-    out.add("  {key(name, indent: "  ")}: [{values.map(value => scalar(value)).join(", ")}]\n")
+spec fn is_writable_axis(name: [u8], values: [Value]) -> Bool {
+  name != "exclude" and name != "include" and values.size > 0
+}
+
+// Returns one YAML document for each matrix.
+pub fn documents(matrices: [Matrix]) -> Text {
+  claim result == documents_bytes(matrices)
+  claim if every matrix in matrices { is_writable(matrix) } { reading.says(result, matrices) } by {
+    if matrices.size > 0 { documents_read_back(matrices) }
   }
 
+  matrices.map(each => document(each)).join("---\n")
+}
+
+pub fn document(matrix: Matrix) -> Text {
+  claim result == document_bytes(matrix)
+  claim if is_writable(matrix) { reading.says(result, [matrix]) } by {
+    documents_read_back([matrix])
+  }
+
+  var out = "matrix:\n"
+  for name, values in matrix.axes { add_axis(edit out, name, values) }
   add_section(edit out, "exclude", matrix.exclude)
   add_section(edit out, "include", matrix.include)
   out
 }
 
+fn add_axis(edit out: Text, name: Str, values: [Value]) {
+  claim out == old out + axis_bytes(name, values)
+
+  out.add("  {key(name, indent: "  ")}: [{values.map(value => scalar(value)).join(", ")}]\n")
+}
+
 fn add_section(edit out: Text, title: Str, entries: [Settings]) {
+  claim out == old out + section_bytes(title, entries)
+
   if entries.is_empty() { return }
 
   out.add("  {title}:\n")
-  for entry in entries {
-    pairs = entry.map((name, value) => pair(name, value))
-    out.add("    - \{{pairs.join(", ")}}\n")
-  }
+  for entry in entries { add_entry(edit out, entry) }
 }
 
-fn pair(name: Str, value: Value) -> Text { "{key(name, indent: "      ")}: {scalar(value)}" }
+fn add_entry(edit out: Text, entry: Settings) {
+  claim out == old out + entry_bytes(entry)
+
+  pairs = entry.map((name, value) => pair(name, value))
+  out.add("    - \{{pairs.join(", ")}}\n")
+}
+
+fn pair(name: Str, value: Value) -> Text {
+  claim result == pair_bytes(name, value)
+
+  "{key(name, indent: "      ")}: {scalar(value)}"
+}
 
 // Returns what goes before the colon. After a very long name, the colon starts a line of its own.
 fn key(name: Str, indent: Str = "") -> Text {
+  claim result == key_bytes(name, indent)
+
   written = string(name)
   if written.size > max_implicit_key_size { "? {written}\n{indent}" } else { written }
 }
 
 fn scalar(value: Value) -> Text {
+  claim result == scalar_bytes(value)
+
   match value {
     :bool(flag) => "{flag}"
     :int(number) => "{number}"
@@ -52,24 +96,36 @@ fn scalar(value: Value) -> Text {
 }
 
 fn string(text: Str) -> Text {
+  claim result == string_bytes(text)
+
   if is_plain(text) { return text }
 
   var out = "\""
   for c in text.chars {
-    if c is '"' | '\\' {
-      out.add("\\{c}")
-    } else if needs_escape(c) {
-      out.add("\\u{Int(c).hex(4)}")
-    } else {
-      out.push_char(c)
-    }
+    invariant out + escaped(_rest) == "\"" + escaped(text)
+
+    add_character(edit out, c)
   }
 
   out + "\""
 }
 
+fn add_character(edit out: Text, c: Char) {
+  claim out == old out + character_bytes(Int(c))
+
+  if c is '"' | '\\' {
+    out.add("\\{c}")
+  } else if needs_escape(c) {
+    out.add("\\u{Int(c).hex(4)}")
+  } else {
+    out.push_char(c)
+  }
+}
+
 // No number or date starts with a letter, so a text such as 3.10 always gets quotes.
 fn is_plain(text: Str) -> Bool {
+  claim result == reading.is_only_text(text)
+
   text.get(0) is some(first)
     and first.is_letter()
     and text.bytes.all(byte => plain_characters.has(byte))

@@ -4,6 +4,7 @@
 pub module
 
 import ./model/canonical
+import ./model/listing
 import ./model/matrix
 import ./model/reading
 import ./model/verify
@@ -47,7 +48,9 @@ export fn write(jobs: [Settings], job_limit: Int = default_job_limit) -> Text fa
 export fn plan(jobs: [Settings], job_limit: Int = default_job_limit) -> List<Matrix> fails Problem {
   claim fails == (job_limit < 1 or jobs.any(job => job.is_empty()))
   claim if succeeds {
-    every one in result { one.expand().size <= job_limit }
+    every one in result {
+      if one.expand() returns given { 1 <= given.size <= job_limit }
+    }
   }
 
   claim if succeeds {
@@ -59,17 +62,33 @@ export fn plan(jobs: [Settings], job_limit: Int = default_job_limit) -> List<Mat
   }
 
   claim if succeeds {
+    every one in result {
+      if one.expand() returns given and matrix.combinations(one.axes) returns all {
+        all.size <= 32 * given.size
+      }
+    }
+  }
+
+  claim if succeeds {
     every one in result { yaml.is_writable(one) }
+  }
+
+  // Their text is never longer than a plain list of the distinct jobs.
+  claim if succeeds {
+    yaml.documents(result).size
+      <= yaml.documents(
+        listing.plain_list(canonical.to_jobs(canonical.distinct_jobs(jobs)), job_limit)
+      ).size
   }
 
   if job_limit < 1 { fail :limit_too_low(job_limit) }
   if jobs.find_where(job => job.is_empty()) is some(index) { fail :empty_job(index) }
 
-  matrices = search.propose(canonical.distinct_jobs(jobs), job_limit)
-  if not verify.is_exact(matrices, jobs, job_limit) {
-    panic("a bug in jobmatrix: the matrices don't give the wanted jobs within the limit")
-  }
-
+  forms = canonical.distinct_jobs(jobs)
+  wanted = canonical.to_jobs(forms)
+  proof canonical.each_comes_back(forms, jobs, wanted)
+  matrices = listing.choose(search.propose(forms, job_limit), wanted, job_limit)
+  proof if matrix.expand_all(matrices) returns found { verify.counts_agree(found, wanted, jobs) }
   matrices
 }
 

@@ -52,7 +52,23 @@ pub fn distinct_jobs(jobs: [Settings]) -> List<Job> {
 }
 
 pub fn to_settings(settings: [Setting]) -> Settings {
+  claim every job: Settings {
+    if describes(settings, job) { result == job }
+  }
+
   Map.of(settings, setting => (setting.name, setting.value()))
+}
+
+// Returns the jobs that these are the sorted forms of.
+pub fn to_jobs(forms: [Job]) -> List<Settings> {
+  claim result.size == forms.size
+  claim every i, form in forms {
+    every job: Settings {
+      if describes(form, job) { result[i] == job }
+    }
+  }
+
+  forms.map(form => to_settings(form))
 }
 
 spec fn is_from(setting: Setting, job: Settings) -> Bool {
@@ -124,4 +140,17 @@ proof fn rising_is_sorted(forms: [Job]) {
     rising_is_sorted(forms[..last])
     prove every i in 0..last { forms[i] < forms[last] and not (forms[last] < forms[i]) }
   }
+}
+
+// Turning the sorted forms back into jobs gives each of the jobs once.
+pub proof fn each_comes_back(forms: [Job], jobs: [Settings], listed: [Settings]) {
+  require describes_all(forms, jobs), listed.size == forms.size
+  require every i, form in forms {
+    every job in jobs {
+      if describes(form, job) { listed[i] == job }
+    }
+  }
+
+  claim matrix.has_no_repeats(listed)
+  claim (every job in jobs { listed.has(job) }), every job in listed { jobs.has(job) }
 }

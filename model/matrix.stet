@@ -27,6 +27,7 @@ export fn Matrix.expand(self) -> List<Settings> {
   claim result.size == remaining.size + on_their_own.size
   claim every i, combination in remaining { is_built_from(result[i], combination, @include) }
   claim identical(result[remaining.size..], on_their_own)
+  claim if @axes.is_empty() { identical(result, @include) }
 
   var combined = @remaining_combinations(), added = List<Settings>()
   for done, addition in @include {
@@ -69,6 +70,10 @@ export fn Matrix.expand(self) -> List<Settings> {
 }
 
 pub fn expand_all(matrices: [Matrix]) -> List<Settings> {
+  claim if every matrix in matrices { matrix.axes.is_empty() } {
+    identical(result, matrices.flat_map(matrix => matrix.include))
+  }
+
   matrices.flat_map(matrix => matrix.expand())
 }
 
@@ -89,7 +94,7 @@ fn Matrix.remaining_combinations(self) -> List<Settings> {
   jobs
 }
 
-fn combinations(axes: Map<Text, List<Value>>) -> List<Settings> {
+pub fn combinations(axes: Map<Text, List<Value>>) -> List<Settings> {
   claim every job in result { is_combination(job, axes) }
   claim every job: Settings {
     if is_combination(job, axes) { result.has(job) }
@@ -217,7 +222,7 @@ spec fn final_value(name: Str, combination: Settings, additions: [Settings]) -> 
   final_value(name, combination, additions[..additions.size - 1])
 }
 
-spec fn has_no_repeats<T: Exact + Equal>(items: [T]) -> Bool {
+pub spec fn has_no_repeats<T: Exact + Equal>(items: [T]) -> Bool {
   every j in 0..items.size {
     every i in 0..j { items[i] != items[j] }
   }

@@ -1,23 +1,35 @@
-// The check that every plan has to pass before a caller gets it.
+// The check that the search's answer has to pass before a caller gets it.
 
 import ./canonical { Job, describes, describes_all }
-import ./matrix { Matrix, Settings, expand_all }
+import ./matrix { Matrix, Settings, combinations, expand_all, has_no_repeats }
 import ./yaml
 
-// Whether the matrices give each wanted job once and no others, and each keeps to the limit and can
-// be written as text.
+// Whether the matrices give each wanted job once and no others, and each of them is allowed.
 pub fn is_exact(matrices: [Matrix], wanted: [Settings], job_limit: Int) -> Bool {
   claim if result {
-    every matrix in matrices { matrix.expand().size <= job_limit }
+    every matrix in matrices { 1 <= matrix.expand().size <= job_limit }
   }
 
-  claim if result { is_each_once(expand_all(matrices), wanted) }
+  claim if result {
+    every matrix in matrices { combinations(matrix.axes).size <= 32 * matrix.expand().size }
+  }
+
   claim if result {
     every matrix in matrices { yaml.is_writable(matrix) }
   }
 
-  matrices.all(matrix => can_be_written(matrix) and matrix.expand().size <= job_limit)
+  claim if result { is_each_once(expand_all(matrices), wanted) }
+
+  matrices.all(matrix => is_allowed(matrix, job_limit))
     and has_each_once(expand_all(matrices), wanted)
+}
+
+// Whether a matrix can be written as text, gives from 1 to `job_limit` jobs, and isn't too sparse.
+fn is_allowed(matrix: Matrix, job_limit: Int) -> Bool {
+  job_count = matrix.expand().size
+  can_be_written(matrix)
+    and 1 <= job_count <= job_limit
+    and combinations(matrix.axes).size <= 32 * job_count
 }
 
 fn can_be_written(matrix: Matrix) -> Bool {
@@ -32,7 +44,8 @@ fn can_be_written(matrix: Matrix) -> Bool {
 }
 
 pub spec fn is_each_once(found: [Settings], wanted: [Settings]) -> Bool {
-  (every job in wanted { found.count(other => other == job) == 1 })
+  has_no_repeats(found)
+    and (every job in wanted { found.has(job) })
     and every job in found { wanted.has(job) }
 }
 
@@ -61,18 +74,21 @@ proof fn same_forms_mean_same_jobs(
   prove every j in 0..found.size {
     every i in 0..j { found_forms[i] != found_forms[j] }
   }
-
-  prove every job in wanted { found.count(other => other == job) == 1 } by {
-    counted_once(found, job)
-  }
 }
 
 proof fn counted_once(jobs: [Settings], job: Settings) {
-  require every j in 0..jobs.size {
-    every i in 0..j { jobs[i] != jobs[j] }
-  }
-
+  require has_no_repeats(jobs)
   claim jobs.count(other => other == job) == Int(jobs.has(job))
 
   if jobs.size > 0 { counted_once(jobs[..jobs.size - 1], job) }
+}
+
+// Gives what `is_each_once` means for any list of the same jobs.
+pub proof fn counts_agree(found: [Settings], wanted: [Settings], jobs: [Settings]) {
+  require is_each_once(found, wanted)
+  require (every job in jobs { wanted.has(job) }), every job in wanted { jobs.has(job) }
+  claim every job in found { jobs.has(job) }
+  claim every job in jobs { found.count(other => other == job) == 1 } by {
+    counted_once(found, job)
+  }
 }

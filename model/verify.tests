@@ -28,3 +28,20 @@ test "the check refuses a matrix that would mean something else as text" {
   expect not accepts([Matrix { axes: axes("a=1,2") }, Matrix {}])
   expect not accepts([Matrix { axes: axes("a=1,2"), include: [job("")] }])
 }
+
+test "the check refuses a matrix that gives no jobs" {
+  expect not accepts([
+    Matrix { axes: axes("a=1,2") },
+    Matrix { axes: axes("b=1"), exclude: [job("b=1")] },
+  ])
+}
+
+test "the check allows 32 combinations for each job, and no more" (is_over: Bool) {
+  values = List.filled_by(32 + Int(is_over), i => matrix.Value.int(i))
+  sparse = Matrix {
+    axes: Map.of_pairs([("a", values)]),
+    exclude: List.filled_by(values.size - 1, i => job("a={i + 1}")),
+  }
+
+  expect is_exact([sparse], [job("a=0")], 9) != is_over
+}

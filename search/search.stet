@@ -18,10 +18,7 @@ pub fn propose(wanted: [Job], job_limit: Int) -> List<Matrix> {
   if wanted.is_empty() { return [] }
 
   catalog = Catalog(wanted)
-  jobs = catalog.all_jobs()
-  found = arrange(catalog, jobs, job_limit, max_levels)
-  plain = jobs.chunks(job_limit).map(part => Draft { listed: part })
-  drafts = shorter(catalog, found, plain)
+  drafts = arrange(catalog, catalog.all_jobs(), job_limit, max_levels)
   drafts.sorted_by(draft => draft.jobs()).map(draft => draft.to_matrix(catalog))
 }
 

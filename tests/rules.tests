@@ -1,7 +1,10 @@
 // Tries the rules in NOTES.md on generated lists of jobs.
 import jobmatrix { Matrix, Settings, Value }
 import random
+import ../model/canonical
 import ../model/samples { chains }
+import ../model/verify
+import ../search/search
 
 type Limit = Int where 1 <= it <= 40
 
@@ -34,6 +37,20 @@ test "the rules hold for jobs that are slightly too sparse for one matrix" {
   expect_rules(chains([4, 4, 4, 1]), 256, 0)
 }
 
+test "the rules hold for flags that are drawn at random" (limit: Limit, seed: u64) {
+  var rng = random.new(seed)
+  flags = List.filled_by(1 + rng.below(10), i => "flag{i}")
+  jobs =
+    List.filled_by(rng.below(30), _ => Map.of(flags, flag => (flag, Value.bool(rng.below(2) == 1))))
+  expect_rules(jobs, each(Int(limit), 256), seed)
+}
+
+test "the rules hold for flags that are each set in one job" {
+  numbers = List.filled_by(30, i => i)
+  jobs = numbers.map(on => Map.of(numbers, i => ("flag{i}", Value.bool(i == on))))
+  expect_rules(jobs, each(7, 256), 0)
+}
+
 fn combination_count(matrix: Matrix) -> Int { Matrix { axes: matrix.axes }.expand().size }
 
 fn random_matrix(edit rng: random.Rng) -> Matrix {
@@ -61,6 +78,10 @@ fn random_settings(edit rng: random.Rng, names: [Str], draws: Int) -> Settings {
 }
 
 fn expect_rules(jobs: [Settings], limit: Int, seed: u64) {
+  // `plan` would replace a wrong answer with a plain list, so this is where a bug in the search
+  // shows.
+  expect verify.is_exact(search.propose(canonical.distinct_jobs(jobs), limit), jobs, limit)
+
   matrices = jobmatrix.plan(jobs, limit)
   run = matrices.flat_map(matrix => matrix.expand())
   expect jobs.all(job => run.count(other => other == job) == 1)

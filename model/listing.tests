@@ -1,0 +1,22 @@
+import ./samples { axes, job, jobs }
+
+fn chosen(proposed: [Matrix]) -> List<Matrix> { choose(proposed, jobs(["a=1", "a=2", "a=3"]), 2) }
+
+fn plain() -> List<Matrix> {
+  [Matrix { include: jobs(["a=1", "a=2"]) }, Matrix { include: [job("a=3")] }]
+}
+
+test "a proposal that's right and short is kept" {
+  proposed = [Matrix { axes: axes("a=1,2") }, Matrix { axes: axes("a=3") }]
+  expect chosen(proposed) == proposed
+}
+
+test "a wrong proposal gives way to a plain list" {
+  expect chosen([Matrix { axes: axes("a=1,2") }]) == plain()
+  expect chosen([Matrix { axes: axes("a=1,2,3") }]) == plain()
+}
+
+test "a longer proposal gives way to a plain list" {
+  proposed = ["a=1", "a=2", "a=3"].map(line => Matrix { include: [job(line)] })
+  expect chosen(proposed) == plain()
+}

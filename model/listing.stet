@@ -25,11 +25,9 @@ pub fn choose(take proposed: List<Matrix>, wanted: [Settings], job_limit: Int) -
   claim if expand_all(result) returns found { verify.is_each_once(found, wanted) }
   claim yaml.documents(result).size <= yaml.documents(plain_list(wanted, job_limit)).size
 
+  is_right = verify.is_exact(proposed, wanted, job_limit)
   plain = plain_list(wanted, job_limit)
-  if verify.is_exact(proposed, wanted, job_limit)
-      and yaml.documents(proposed).size <= yaml.documents(plain).size {
-    return proposed
-  }
+  if is_right and yaml.documents(proposed).size <= yaml.documents(plain).size { return proposed }
 
   proof if expand_all(plain) returns found {
     prove identical(found, wanted)

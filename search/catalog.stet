@@ -9,14 +9,18 @@ pub type JobId = Int
 pub type NameId = Int
 pub type SettingId = Int
 
+// The bytes that something would take in the text. It's a float so that no total can overflow. It's
+// exact up to 2^53, and the search only uses it to compare choices.
+pub type TextSize = F64
+
 // The settings of a job, an exclusion or an addition.
 pub type Entry = List<SettingId>
 
 // The values that some jobs have for a name, and how many of those jobs have one.
 pub data Column { name: NameId, values: List<SettingId>, job_count: Int }
 
-data Name { can_be_axis: Bool, axis_frame_size: Int }
-data Item { setting: Setting, name: NameId, size_in_axis: Int, size_in_entry: Int }
+data Name { can_be_axis: Bool, axis_frame_size: TextSize }
+data Item { setting: Setting, name: NameId, size_in_axis: TextSize, size_in_entry: TextSize }
 
 pub type Catalog { pub readonly jobs: List<Entry>, names: List<Name>, items: List<Item> }
 
@@ -36,15 +40,15 @@ pub fn Catalog.new(jobs: [Job]) -> Catalog {
       items.push(Item {
         setting,
         name: names.size,
-        size_in_axis: yaml.axis_item_size(setting.value()),
-        size_in_entry: yaml.entry_item_size(setting.name, setting.value()),
+        size_in_axis: F64(yaml.axis_item_size(setting.value())),
+        size_in_entry: F64(yaml.entry_item_size(setting.name, setting.value())),
       })
     }
 
     name = same_name[0].name
     names.push(Name {
       can_be_axis: safe_axes.has(name),
-      axis_frame_size: yaml.axis_frame_size(name),
+      axis_frame_size: F64(yaml.axis_frame_size(name)),
     })
   }
 
@@ -85,13 +89,13 @@ pub fn Catalog.columns(self, jobs: [JobId]) -> List<Column> {
 }
 
 // The bytes that an axis with these values takes in the text.
-pub fn Catalog.axis_size(self, values: [SettingId]) -> Int {
+pub fn Catalog.axis_size(self, values: [SettingId]) -> TextSize {
   @names[@name_of(values[0])].axis_frame_size + values.sum(id => @items[id].size_in_axis)
 }
 
-pub fn Catalog.size_in_entry(self, id: SettingId) -> Int { @items[id].size_in_entry }
+pub fn Catalog.size_in_entry(self, id: SettingId) -> TextSize { @items[id].size_in_entry }
 
 // The bytes that an exclusion or an addition takes in the text.
-pub fn Catalog.entry_size(self, entry: [SettingId]) -> Int {
-  yaml.entry_frame_size + entry.sum(id => @size_in_entry(id))
+pub fn Catalog.entry_size(self, entry: [SettingId]) -> TextSize {
+  F64(yaml.entry_frame_size) + entry.sum(id => @size_in_entry(id))
 }

@@ -3,7 +3,7 @@
 import ../model/canonical
 import ../model/matrix { Matrix, Settings }
 import ../model/yaml
-import ./catalog { Catalog, Entry, JobId, NameId, SettingId }
+import ./catalog { Catalog, Entry, JobId, NameId, SettingId, TextSize }
 
 pub data Draft {
   // The values of each axis.
@@ -37,10 +37,10 @@ pub fn Draft.improve(edit self, catalog: Catalog, take other: Draft) -> ignorabl
 }
 
 // The bytes that the draft takes in the text, with the separator after it.
-pub fn Draft.size(self, catalog: Catalog) -> Int {
-  var size = yaml.document_size + @axes.sum(values => catalog.axis_size(values))
-  if not @exclusions.is_empty() { size += yaml.section_size }
-  if not (@extras.is_empty() and @listed.is_empty()) { size += yaml.section_size }
+pub fn Draft.size(self, catalog: Catalog) -> TextSize {
+  var size = F64(yaml.document_size) + @axes.sum(values => catalog.axis_size(values))
+  if not @exclusions.is_empty() { size += F64(yaml.section_size) }
+  if not (@extras.is_empty() and @listed.is_empty()) { size += F64(yaml.section_size) }
 
   size
     + @exclusions.sum(entry => catalog.entry_size(entry))

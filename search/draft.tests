@@ -15,5 +15,5 @@ test "a draft knows the exact size of its text" (
   if has_extras { draft.extras = [[3, 0]] }
   if has_listed { draft.listed = [0, 1] }
 
-  expect draft.size(catalog) == "{yaml.document(draft.to_matrix(catalog))}---\n".size
+  expect draft.size(catalog) == F64("{yaml.document(draft.to_matrix(catalog))}---\n".size)
 }

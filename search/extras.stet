@@ -3,7 +3,7 @@
 // A later addition overrides an earlier one. So one value of each setting may be written first, as
 // a default with broad conditions, and the others after it with exact ones.
 
-import ./catalog { Catalog, Column, Entry, JobId, SettingId }
+import ./catalog { Catalog, Column, Entry, JobId, SettingId, TextSize }
 import ./grid { Cell, Grid, Mark, Pattern }
 
 // Each trial covers the grid again, so only the values that take the most text get one.
@@ -32,7 +32,7 @@ pub fn additions(
     }
 
     var exact = grid.cover(marks, entry => catalog.entry_size(entry))
-    var as_default = List<Pattern>(), best_saving = 0
+    var as_default = List<Pattern>(), best_saving = 0.0
     for (id, exact_size) in overrides.costliest_values(catalog, exact) {
       broad = grid.cover(marks_for_default(marks, id), entry => catalog.entry_size(entry))
       saving = exact_size - broad.sum(pattern => defaults.added_size(catalog, pattern))
@@ -57,10 +57,14 @@ fn marks_for_default(marks: [Mark], id: SettingId) -> List<Mark> {
 }
 
 // Returns the values that are worth trying as the default, with the bytes that their patterns add.
-fn Layer.costliest_values(self, catalog: Catalog, patterns: [Pattern]) -> List<(SettingId, Int)> {
-  var sizes = Map<SettingId, Int>()
+fn Layer.costliest_values(
+  self,
+  catalog: Catalog,
+  patterns: [Pattern],
+) -> List<(SettingId, TextSize)> {
+  var sizes = Map<SettingId, TextSize>()
   for pattern in patterns {
-    sizes.get_or_insert(pattern.label, 0) += @added_size(catalog, pattern)
+    sizes.get_or_insert(pattern.label, 0.0) += @added_size(catalog, pattern)
   }
 
   // With only one value, there's nothing for a default to spread over.
@@ -68,9 +72,9 @@ fn Layer.costliest_values(self, catalog: Catalog, patterns: [Pattern]) -> List<(
   sizes.into_list().sorted_by(((_, size)) => -size).first_items(max_default_trials).list()
 }
 
-fn Layer.added_size(self, catalog: Catalog, pattern: Pattern) -> Int {
+fn Layer.added_size(self, catalog: Catalog, pattern: Pattern) -> TextSize {
   is_shared = @by_condition.has(pattern.settings)
-  condition_size = if is_shared { 0 } else { catalog.entry_size(pattern.settings) }
+  condition_size = if is_shared { 0.0 } else { catalog.entry_size(pattern.settings) }
   condition_size + catalog.size_in_entry(pattern.label)
 }
 

@@ -1,7 +1,7 @@
 // The combinations of some axes, and a search for a few broad patterns that cover chosen ones.
 // Exclusions and extra settings are both found this way.
 
-import ./catalog { Entry, SettingId }
+import ./catalog { Entry, SettingId, TextSize }
 
 // The number of a combination. Its digits are the positions of its values on the axes.
 pub type Cell = Int
@@ -47,7 +47,7 @@ pub fn Grid.cell(self, values: [SettingId]) -> Cell {
 
 // Returns patterns that do as the marks ask, and none that the others make unnecessary. It prefers
 // those that cover many cells for their size.
-pub fn Grid.cover(self, marks: [Mark], size_of: fn([SettingId]) -> Int) -> List<Pattern> {
+pub fn Grid.cover(self, marks: [Mark], size_of: fn([SettingId]) -> TextSize) -> List<Pattern> {
   require marks.size == @size
 
   var blocks = List<Block>(), times_covered = List.filled(@size, 0)
@@ -57,8 +57,7 @@ pub fn Grid.cover(self, marks: [Mark], size_of: fn([SettingId]) -> Int) -> List<
 
     var choices = List.filled_by(max(@axes.size, 1), first => @widen(marks, seed, label, first))
     best = choices.find_max_by(block => {
-      F64(block.covered.count(cell => times_covered[cell] == 0))
-        / F64(size_of(block.pattern.settings))
+      F64(block.covered.count(cell => times_covered[cell] == 0)) / size_of(block.pattern.settings)
     }) else panic("there's at least one choice")
 
     for cell in choices[best].covered { times_covered[cell] += 1 }

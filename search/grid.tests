@@ -5,7 +5,9 @@ fn combinations() -> List<Entry> {
   axes[2].flat_map(c => axes[1].flat_map(b => axes[0].map(a => [a, b, c].list())))
 }
 
-fn cover(marks: [Mark]) -> List<Pattern> { Grid(axes).cover(marks, settings => 1 + settings.size) }
+fn cover(marks: [Mark]) -> List<Pattern> {
+  Grid(axes).cover(marks, settings => F64(1 + settings.size))
+}
 
 fn matches(pattern: Pattern, values: Entry) -> Bool { pattern.settings.all(id => values.has(id)) }
 

@@ -12,7 +12,7 @@ pub fn merge(catalog: Catalog, take drafts: List<Draft>, job_limit: Int) -> List
   drafts.sort_by(draft => -draft.job_count())
   var merged = List<Draft>()
   for draft in take drafts {
-    var best: (Int, Draft)? = none, best_saving = 0, tried = 0
+    var best: (Int, Draft)? = none, best_saving = 0.0, tried = 0
     for i, partner in reverse merged {
       if tried == max_partners { break }
       if partner.job_count() + draft.job_count() > job_limit { continue }

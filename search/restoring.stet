@@ -1,6 +1,6 @@
 // Shortens a matrix by excluding more than it has to, and listing the wanted jobs that it loses.
 
-import ./catalog { Catalog, Entry, JobId, SettingId }
+import ./catalog { Catalog, Entry, JobId, SettingId, TextSize }
 import ./draft { Draft }
 import ./layout
 
@@ -26,23 +26,23 @@ pub fn shorten(catalog: Catalog, take draft: Draft) -> Draft {
 
 // Returns patterns whose jobs look cheaper to list than the entries that they now need, best first.
 fn promising_patterns(catalog: Catalog, draft: Draft) -> List<Entry> {
-  var replaced_size = Map<Entry, Int>()
+  var replaced_size = Map<Entry, TextSize>()
   for exclusion in draft.exclusions {
     for pattern in broader_patterns(exclusion) {
-      replaced_size.get_or_insert(pattern, 0) += catalog.entry_size(exclusion)
+      replaced_size.get_or_insert(pattern, 0.0) += catalog.entry_size(exclusion)
     }
   }
 
-  var gains = List<(Int, Entry)>()
+  var gains = List<(TextSize, Entry)>()
   for pattern, size in replaced_size {
     // A single value needs no exclusion, since it can be taken off its axis.
     var gain = if pattern.size == 1 { size } else { size - catalog.entry_size(pattern) }
     for job in draft.combined {
-      if gain <= 0 { break }
+      if gain <= 0.0 { break }
       if matches(catalog, job, pattern) { gain -= catalog.entry_size(catalog.jobs[job]) }
     }
 
-    if gain > 0 { gains.push((gain, pattern)) }
+    if gain > 0.0 { gains.push((gain, pattern)) }
   }
 
   gains.sorted_by(((gain, _)) => -gain).map(((_, pattern)) => pattern)

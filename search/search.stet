@@ -4,7 +4,7 @@
 import ../model/canonical { Job }
 import ../model/matrix { Matrix }
 import ./axes
-import ./catalog { Catalog, JobId }
+import ./catalog { Catalog, JobId, TextSize }
 import ./draft { Draft }
 import ./fit
 import ./merging
@@ -53,10 +53,10 @@ fn arrange(catalog: Catalog, jobs: [JobId], job_limit: Int, levels: Size) -> Lis
 }
 
 // Guesses the size of the jobs' text. If they need several matrices, each repeats the axes.
-fn estimate(catalog: Catalog, jobs: [JobId], job_limit: Int) -> Int {
+fn estimate(catalog: Catalog, jobs: [JobId], job_limit: Int) -> TextSize {
   draft = fit.quickly(catalog, jobs)
   more_matrices = (jobs.size - 1) / job_limit
-  draft.size(catalog) + more_matrices * Draft { axes: draft.axes }.size(catalog)
+  draft.size(catalog) + F64(more_matrices) * Draft { axes: draft.axes }.size(catalog)
 }
 
 // Returns the first, unless the second is shorter.
@@ -64,4 +64,6 @@ fn shorter(catalog: Catalog, take first: List<Draft>, take second: List<Draft>) 
   if total_size(catalog, second) < total_size(catalog, first) { second } else { first }
 }
 
-fn total_size(catalog: Catalog, drafts: [Draft]) -> Int { drafts.sum(draft => draft.size(catalog)) }
+fn total_size(catalog: Catalog, drafts: [Draft]) -> TextSize {
+  drafts.sum(draft => draft.size(catalog))
+}

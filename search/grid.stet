@@ -1,14 +1,25 @@
 // The combinations of some axes, and a search for a few broad patterns that cover chosen ones.
 // Exclusions and extra settings are both found this way.
 
+part proofs/grid
+
 import ./catalog { Entry, SettingId, TextSize }
 
 // The number of a combination. Its digits are the positions of its values on the axes.
 pub type Cell = Int
 
 pub type Grid { axes: List<Axis>, pub readonly size: Int }
+  claim 1 <= @size <= Size.max_items()
+  claim every axis in @axes { axis.values.size >= 1 and 1 <= axis.stride <= @size }
+  claim stride_at(@axes, @size, 0) == 1
+  claim every i, axis in @axes {
+    stride_at(@axes, @size, i + 1) == axis.stride * axis.values.size
+  }
 
 data Axis { values: List<SettingId>, stride: Int }
+
+// Where a cell is on an axis: its value, and how many others come before and after that one.
+data Place { value: SettingId, stride: Size, before: Size, after: Size }
 
 // What the patterns have to do with a cell.
 pub type Mark =
@@ -24,22 +35,54 @@ pub data Pattern { label: Int, settings: Entry }
 // A pattern, with the cells that it matches and that have its label.
 data Block { pattern: Pattern, covered: List<Cell> }
 
-// Each axis has to have its values in order.
-pub fn Grid.new(axes: [List<SettingId>]) -> Grid {
-  var grid = Grid { axes: [], size: 1 }
-  for values in axes {
-    grid.axes.push(Axis { values, stride: grid.size })
-    grid.size *= values.size
+// Each axis has to have its values in order. Returns none if no list could hold all the cells.
+pub fn Grid.new(axes: [List<SettingId>]) -> Grid? {
+  require axes.all(values => values.size >= 1)
+  claim if result is some(grid) { grid.axis_count() == axes.size }
+  claim if result is some(grid) {
+    every id: Int {
+      if grid.has_value(id) {
+        any values in axes { values.has(id) }
+      }
+    }
   }
 
-  grid
+  var found = List<Axis>(), size = 1
+  for done, values in axes {
+    invariant found.size == done and 1 <= size <= Size.max_items()
+    invariant every i, axis in found { axis.values == axes[i] and 1 <= axis.stride <= size }
+    invariant stride_at(found, size, 0) == 1
+    invariant every i, axis in found {
+      stride_at(found, size, i + 1) == axis.stride * axis.values.size
+    }
+
+    found.push(Axis { values, stride: size })
+    size = try size.checked_mul(values.size)
+    if size > Size.max_items() { return none }
+  }
+
+  Grid { axes: found, size }
+}
+
+pub fn Grid.axis_count(self) -> Int { @axes.size }
+
+pub spec fn Grid.has_value(self, id: SettingId) -> Bool {
+  any axis in @axes { axis.values.has(id) }
 }
 
 // Takes one value for each axis.
 pub fn Grid.cell(self, values: [SettingId]) -> Cell {
+  require values.size == @axis_count()
+  claim 0 <= result < @size
+
   var cell = 0
   for i, axis in @axes {
-    cell += axis.values.partition_point(id => id < values[i]) * axis.stride
+    invariant 0 <= cell < stride_at(@axes, @size, i)
+
+    // A value's position is the number of values after the first that it has reached.
+    position = axis.values[1..].partition_point(id => id <= values[i])
+    prove position * axis.stride <= (axis.values.size - 1) * axis.stride
+    cell += position * axis.stride
   }
 
   cell
@@ -47,45 +90,138 @@ pub fn Grid.cell(self, values: [SettingId]) -> Cell {
 
 // Returns patterns that do as the marks ask, and none that the others make unnecessary. It prefers
 // those that cover many cells for their size.
-pub fn Grid.cover(self, marks: [Mark], size_of: fn([SettingId]) -> TextSize) -> List<Pattern> {
+pub inline fn Grid.cover(
+  self,
+  marks: [Mark],
+  size_of: fn([SettingId]) -> TextSize,
+) -> List<Pattern> {
   require marks.size == @size
+  claim every pattern in result { @can_give(pattern, marks) }
 
-  var blocks = List<Block>(), times_covered = List.filled(@size, 0)
+  // The counts are wide so that it's simple to prove that they can't overflow.
+  var blocks = List<Block>(), times_covered = List.filled(@size, i128(0))
   for seed, mark in marks {
+    invariant times_covered.size == @size
+    invariant every times in times_covered { 0 <= times <= seed * Size.max_items() }
+    invariant every block in blocks {
+      @can_give(block.pattern, marks) and are_between(block.covered, 0, @size - 1)
+    }
+
     :cover(label) = mark else continue
     if times_covered[seed] > 0 { continue }
 
-    var choices = List.filled_by(max(@axes.size, 1), first => @widen(marks, seed, label, first))
+    places = @places(seed)
+    var choices =
+      List.filled_by(max(places.size, 1), first => widen(marks, seed, label, places, first))
     best = choices.find_max_by(block => {
       F64(block.covered.count(cell => times_covered[cell] == 0)) / size_of(block.pattern.settings)
-    }) else panic("there's at least one choice")
+    }) else never
 
-    for cell in choices[best].covered { times_covered[cell] += 1 }
+    for i, cell in choices[best].covered {
+      invariant times_covered.size == @size
+      invariant every times in times_covered { 0 <= times <= seed * Size.max_items() + i }
+
+      times_covered[cell] += 1
+    }
+
     blocks.push(choices.swap_remove(best))
   }
 
-  // Later blocks may have covered all of an earlier one. The smallest are the first to go.
+  needed_patterns(blocks, times_covered)
+}
+
+// Whether a pattern has one of the marks' labels, and only values from the axes.
+pub spec fn Grid.can_give(self, pattern: Pattern, marks: [Mark]) -> Bool {
+  marks.has(:cover(pattern.label)) and every id in pattern.settings { @has_value(id) }
+}
+
+// Later blocks may have covered all of an earlier one. The smallest are the first to go.
+fn needed_patterns(take blocks: List<Block>, take times_covered: List<i128>) -> List<Pattern> {
+  proved require every block in blocks { are_between(block.covered, 0, times_covered.size - 1) }
+  proved require every times in times_covered { times >= 0 }
+  claim every pattern in result {
+    any block in blocks { block.pattern == pattern }
+  }
+
   blocks.sort_by(block => block.covered.size)
   var patterns = List<Pattern>()
-  for block in blocks {
+  for done, block in blocks {
+    invariant times_covered.size == (old times_covered).size
+    invariant every times in times_covered { times >= -done * Size.max_items() }
+
     if block.covered.any(cell => times_covered[cell] == 1) {
       patterns.push(block.pattern)
     } else {
-      for cell in block.covered { times_covered[cell] -= 1 }
+      for i, cell in block.covered {
+        invariant times_covered.size == (old times_covered).size
+        invariant every times in times_covered { times >= -done * Size.max_items() - i }
+
+        times_covered[cell] -= 1
+      }
     }
   }
 
   patterns.sorted_by(pattern => pattern.settings[..])
 }
 
+// Returns the cell's place on each axis.
+fn Grid.places(self, cell: Cell) -> List<Place> {
+  proved require 0 <= cell < @size
+  claim room_before(result) == cell and room_after(result) == @size - 1 - cell
+  claim every place in result { @has_value(place.value) }
+
+  var places = List<Place>()
+  for i, axis in @axes {
+    spec stride = stride_at(@axes, @size, i)
+
+    invariant room_before(places) == cell % stride
+      and room_after(places) == stride - 1 - cell % stride
+    invariant every place in places { @has_value(place.value) }
+
+    before = cell / axis.stride % axis.values.size
+    proof next_digit(cell, axis.stride, axis.values.size)
+    places.push(Place {
+      value: axis.values[before],
+      stride: axis.stride,
+      before,
+      after: axis.values.size - 1 - before,
+    })
+  }
+
+  places
+}
+
 // Starts with the pattern that matches only the seed, and leaves out each axis that the marks let
 // it. An axis that goes early may force a later one to stay, so the caller says which is first.
-fn Grid.widen(self, marks: [Mark], seed: Cell, label: Int, first: Int) -> Block {
+fn widen(marks: [Mark], seed: Cell, label: Int, places: [Place], first: Size) -> Block {
+  proved require first <= places.size
+  proved require room_before(places) == seed and room_after(places) == marks.size - 1 - seed
+  claim result.pattern.label == label and are_between(result.covered, 0, marks.size - 1)
+  claim every id in result.pattern.settings {
+    any place in places { place.value == id }
+  }
+
   var cells: List<Cell> = [seed], settings = Entry()
-  for turn in 0..@axes.size {
-    axis = @axes[(first + turn) % @axes.size]
-    position = seed / axis.stride % axis.values.size
-    if not axis.spread(edit cells, position, marks, label) { settings.push(axis.values[position]) }
+  spec var left = places[first..] + places[..first]
+  prove room_before(left) == room_before(places) and room_after(left) == room_after(places) by {
+    room_is_split(places[..first], places[first..])
+    room_is_split(places[first..], places[..first])
+  }
+
+  for turn in 0..places.size {
+    invariant left == (places[first..] + places[..first])[turn..]
+    invariant cells.size >= 1
+      and are_between(cells, room_before(left), marks.size - 1 - room_after(left))
+    invariant every id in settings {
+      any place in places { place.value == id }
+    }
+
+    place =
+      places[if first + turn < places.size { first + turn } else { first + turn - places.size }]
+    prove place == left[0]
+    proof room_is_split([place], left[1..])
+    spec left = left[1..]
+    if not place.spread(edit cells, marks, label, proof_only(left)) { settings.push(place.value) }
   }
 
   settings.sort()
@@ -93,14 +229,34 @@ fn Grid.widen(self, marks: [Mark], seed: Cell, label: Int, first: Int) -> Block 
   Block { pattern: Pattern { label, settings }, covered: cells }
 }
 
-// Takes cells that are at one position on this axis, and adds their like at every other position.
-// If the marks forbid one of those, it adds none and returns false.
-fn Axis.spread(self, edit cells: List<Cell>, from: Int, marks: [Mark], label: Int) -> Bool {
+// Takes cells that are at this place on its axis, and adds their like at every other place. If the
+// marks forbid one of those, it adds none and returns false. The axes in `later` are still to come.
+fn Place.spread(
+  self,
+  edit cells: List<Cell>,
+  marks: [Mark],
+  label: Int,
+  later: ProofOnly<List<Place>>,
+) -> Bool {
+  spec low = room_before(later)
+  spec high = marks.size - 1 - room_after(later)
+  proved require cells.size >= 1
+  proved require are_between(cells, low + @before * @stride, high - @after * @stride)
+  claim are_between(cells, low, high) and cells.size >= 1
+
   count = cells.size
-  for position in 0..@values.size {
-    if position == from { continue }
+  for step in -@before..@after + 1 {
+    invariant cells.size >= count and cells[..count] == old cells and are_between(cells, low, high)
+
+    if step == 0 { continue }
+    prove -@before * @stride <= step * @stride <= @after * @stride
+    offset = step * @stride
     for i in 0..count {
-      cell = cells[i] + (position - from) * @stride
+      invariant cells.size >= count
+        and cells[..count] == old cells
+        and are_between(cells, low, high)
+
+      cell = cells[i] + offset
       if marks[cell] != :free and marks[cell] != :cover(label) {
         cells.truncate(count)
         return false

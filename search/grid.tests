@@ -1,18 +1,18 @@
 const axes: List<List<SettingId>> = [[10, 11], [20, 21, 22], [30, 31]]
 
+fn grid() -> Grid { Grid(axes) else panic("it has only 12 cells") }
+
 // Lists each cell's values, in the order of the cells' numbers.
 fn combinations() -> List<Entry> {
   axes[2].flat_map(c => axes[1].flat_map(b => axes[0].map(a => [a, b, c].list())))
 }
 
-fn cover(marks: [Mark]) -> List<Pattern> {
-  Grid(axes).cover(marks, settings => F64(1 + settings.size))
-}
+fn cover(marks: [Mark]) -> List<Pattern> { grid().cover(marks, settings => F64(1 + settings.size)) }
 
 fn matches(pattern: Pattern, values: Entry) -> Bool { pattern.settings.all(id => values.has(id)) }
 
 test "each combination has its own cell" {
-  expect combinations().map(values => Grid(axes).cell(values)) == List.filled_by(12, i => i)
+  expect combinations().map(values => grid().cell(values)) == List.filled_by(12, i => i)
 }
 
 test "patterns name only the axes that they need, and may overlap" {
@@ -58,7 +58,7 @@ test "patterns do as the marks ask, and each is needed and as broad as can be" (
     })
 
     expect combinations().any(values => {
-      marks[Grid(axes).cell(values)] != :free
+      marks[grid().cell(values)] != :free
         and patterns.filter(each => matches(each, values)) == [pattern]
     })
   }
@@ -66,7 +66,11 @@ test "patterns do as the marks ask, and each is needed and as broad as can be" (
 
 fn is_allowed(pattern: Pattern, marks: [Mark]) -> Bool {
   combinations().filter(values => matches(pattern, values)).all(values => {
-    mark = marks[Grid(axes).cell(values)]
+    mark = marks[grid().cell(values)]
     mark == :free or mark == :cover(pattern.label)
   })
+}
+
+test "there's no grid with more cells than a list can hold" {
+  expect Grid(List.filled(each(49, 64), [0, 1].list())) is none
 }

@@ -44,7 +44,7 @@ pub fn lay_out(catalog: Catalog, jobs: [JobId], axes: [NameId], combined: [JobId
   // No pattern needs an axis that has only one value.
   varied = on_axes.filter(column => column.values.size > 1)
   names = varied.map(column => column.name)
-  grid = Grid(varied.map(column => column.values))
+  grid = Grid(varied.map(column => column.values)) else return Draft { listed: jobs }
   cells = combined.map(job => grid.cell(catalog.select(job, names)))
   is_combined = Set.of(combined)
   Draft {

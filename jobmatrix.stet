@@ -3,6 +3,9 @@
 
 pub module
 
+must not panic
+must terminate
+
 import ./model/canonical
 import ./model/listing
 import ./model/matrix

@@ -6,18 +6,27 @@ import ./catalog { Catalog, JobId, NameId }
 data Grouping { group_of: List<Int>, count: Int }
 
 pub fn guess(catalog: Catalog, jobs: [JobId]) -> List<NameId> {
+  proved require catalog.has_jobs(jobs)
+
   independent(catalog, jobs, candidates(catalog, jobs))
 }
 
 // Returns the names that could be axes for most of the jobs, with the least promising first. Those
 // are the ones that some jobs lack, then those with the most values, and then the longest.
 pub fn candidates(catalog: Catalog, jobs: [JobId]) -> List<NameId> {
+  proved require catalog.has_jobs(jobs)
+
   var columns = catalog.columns(jobs)
-  columns.retain(column => catalog.can_be_axis(column.name) and 2 * column.job_count > jobs.size)
-  columns.sort_by(
-    column => (column.job_count, -column.values.size, -catalog.axis_size(column.values))
+  columns.retain(column => catalog.can_be_axis(column) and 2 * column.job_count > jobs.size)
+  ranks = columns.map(
+    column => (
+      column.job_count,
+      -column.values.size,
+      -catalog.axis_size(column.values),
+      column.name,
+    )
   )
-  columns.map(column => column.name)
+  ranks.sorted_by(rank => rank).map(((_, _, _, name)) => name)
 }
 
 // Goes through the given names in order, and drops each one that those still left determine. The
@@ -28,16 +37,24 @@ pub fn independent(
   given: [NameId],
   beside: [NameId] = [],
 ) -> List<NameId> {
+  proved require catalog.has_jobs(jobs)
+
   names = given + beside
   together = Grouping { group_of: List.filled(jobs.size, 0), count: 1 }
   columns = names.map(name => Grouping.by(jobs.map(job => catalog.lookup(job, name))))
 
   // Item n groups the jobs by the last n names.
   var by_last: List<Grouping> = [together]
-  for column in reverse columns { by_last.push(by_last[by_last.size - 1].split_by(column)) }
+  for column in reverse columns {
+    invariant every each in by_last { each.group_of.size == jobs.size }
+
+    by_last.push(by_last[by_last.size - 1].split_by(column))
+  }
 
   var kept = List<NameId>(), by_kept = together
   for i, name in names {
+    invariant by_kept.group_of.size == jobs.size
+
     by_others = by_kept.split_by(by_last[names.size - 1 - i])
     if i >= given.size or by_others.count < by_last[names.size].count {
       kept.push(name)
@@ -49,11 +66,16 @@ pub fn independent(
 }
 
 fn Grouping.by<K: Key + Plain>(keys: [K]) -> Grouping {
+  claim result.group_of.size == keys.size
+
   var seen = Map<K, ()>()
   group_of = keys.map(key => seen.position_or_insert(key, ()))
   Grouping { group_of, count: seen.size }
 }
 
 fn Grouping.split_by(self, other: Grouping) -> Grouping {
+  proved require other.group_of.size == @group_of.size
+  claim result.group_of.size == @group_of.size
+
   Grouping.by(List.filled_by(@group_of.size, i => (@group_of[i], other.group_of[i])))
 }

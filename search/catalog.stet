@@ -17,25 +17,44 @@ pub type TextSize = F64
 pub type Entry = List<SettingId>
 
 // The values that some jobs have for a name, and how many of those jobs have one.
-pub data Column { name: NameId, values: List<SettingId>, job_count: Int }
+pub data Column { name: NameId, values: List<SettingId>, job_count: JobCount }
+
+// It's wide enough for any sum of a list of Ints, so it's simple to prove that it can't overflow.
+pub type JobCount = i128 where 0 <= it <= 1 << 112
 
 data Name { can_be_axis: Bool, axis_frame_size: TextSize }
 data Item { setting: Setting, name: NameId, size_in_axis: TextSize, size_in_entry: TextSize }
 
 pub type Catalog { pub readonly jobs: List<Entry>, names: List<Name>, items: List<Item> }
+  claim every job in @jobs {
+    every id in job { 0 <= id < @items.size }
+  }
+  claim every item in @items { 0 <= item.name < @names.size }
 
 pub fn Catalog.new(jobs: [Job]) -> Catalog {
-  var distinct = Set<Setting>()
-  for job in jobs { distinct.extend(job) }
-  settings = distinct.into_list().sorted()
+  settings = distinct_settings(jobs)
   by_name = settings.chunks_by(setting => copy setting.name)
   safe_axes = axis_rules.safe_axes(Map.of(by_name, same_name => {
     (same_name[0].name, same_name.map(setting => setting.value()))
   }))
 
   var names = List<Name>(), items = List<Item>(), ids = Map<Setting, SettingId>()
-  for same_name in by_name {
-    for setting in same_name {
+  for done, same_name in by_name {
+    invariant every item in items { 0 <= item.name < names.size }
+    invariant every _, id in ids { 0 <= id < items.size }
+    invariant every run in by_name[..done] {
+      every setting in run { ids.has(setting) }
+    }
+
+    for i, setting in same_name {
+      invariant every item in items { 0 <= item.name <= names.size }
+      invariant every _, id in ids { 0 <= id < items.size }
+      invariant every run in by_name[..done] {
+        every each in run { ids.has(each) }
+      }
+
+      invariant every each in same_name[..i] { ids.has(each) }
+
       ids[setting] = items.size
       items.push(Item {
         setting,
@@ -52,19 +71,87 @@ pub fn Catalog.new(jobs: [Job]) -> Catalog {
     })
   }
 
+  prove every setting in settings { ids.has(setting) }
+  prove every job in jobs {
+    every setting in job { ids.has(setting) }
+  }
+
   Catalog { jobs: jobs.map(job => job.map(setting => ids[setting])), names, items }
 }
 
-pub fn Catalog.all_jobs(self) -> List<JobId> { List.filled_by(@jobs.size, job => job) }
+fn distinct_settings(jobs: [Job]) -> List<Setting> {
+  claim every job in jobs {
+    every setting in job { result.has(setting) }
+  }
 
-pub fn Catalog.setting(self, id: SettingId) -> read Setting { @items[id].setting }
+  var distinct = Set<Setting>()
+  for done, job in jobs {
+    invariant every each in jobs[..done] {
+      every setting in each { distinct.has(setting) }
+    }
 
-pub fn Catalog.name_of(self, id: SettingId) -> NameId { @items[id].name }
+    distinct.extend(job)
+  }
 
-pub fn Catalog.can_be_axis(self, name: NameId) -> Bool { @names[name].can_be_axis }
+  distinct.into_list().sorted()
+}
+
+pub spec fn Catalog.has_job(self, job: JobId) -> Bool { 0 <= job < @jobs.size }
+
+pub spec fn Catalog.has_jobs(self, jobs: [JobId]) -> Bool {
+  every job in jobs { @has_job(job) }
+}
+
+pub spec fn Catalog.has_setting(self, id: SettingId) -> Bool { 0 <= id < @items.size }
+
+pub spec fn Catalog.has_settings(self, ids: [SettingId]) -> Bool {
+  every id in ids { @has_setting(id) }
+}
+
+pub spec fn Catalog.has_entries(self, entries: [Entry]) -> Bool {
+  every entry in entries { @has_settings(entry) }
+}
+
+pub spec fn Catalog.has_column(self, column: Column) -> Bool {
+  0 <= column.name < @names.size and column.values.size > 0 and @has_settings(column.values)
+}
+
+// Whether each of the jobs has a setting with each of the names.
+pub spec fn Catalog.all_have(self, jobs: [JobId], names: [NameId]) -> Bool {
+  every job in jobs {
+    @has_job(job) and every name in names { @lookup(job, name) is not none }
+  }
+}
+
+pub fn Catalog.all_jobs(self) -> List<JobId> {
+  claim @has_jobs(result)
+
+  List.filled_by(@jobs.size, job => job)
+}
+
+pub fn Catalog.setting(self, id: SettingId) -> read Setting {
+  proved require @has_setting(id)
+
+  @items[id].setting
+}
+
+pub fn Catalog.name_of(self, id: SettingId) -> NameId {
+  proved require @has_setting(id)
+
+  @items[id].name
+}
+
+pub fn Catalog.can_be_axis(self, column: Column) -> Bool {
+  proved require @has_column(column)
+
+  @names[column.name].can_be_axis
+}
 
 // The job's setting with this name, if it has one.
 pub fn Catalog.lookup(self, job: JobId, name: NameId) -> SettingId? {
+  proved require @has_job(job)
+  claim if result is some(id) { @has_setting(id) and @jobs[job].has(id) }
+
   settings = @jobs[job]
   id = try settings.get(settings.partition_point(other => @name_of(other) < name))
   if @name_of(id) == name { id } else { none }
@@ -72,30 +159,57 @@ pub fn Catalog.lookup(self, job: JobId, name: NameId) -> SettingId? {
 
 // Those of the job's settings that have one of these names.
 pub fn Catalog.select(self, job: JobId, names: [NameId]) -> Entry {
+  proved require @has_job(job)
+  claim @has_settings(result)
+  claim (result.size == names.size) == every name in names { @lookup(job, name) is not none }
+
   names.filter_map(name => @lookup(job, name))
 }
 
 // Returns a column for each name that some of the jobs have, in order.
 pub fn Catalog.columns(self, jobs: [JobId]) -> List<Column> {
+  proved require @has_jobs(jobs)
+  claim every column in result { @has_column(column) }
+
   var counts = Map<SettingId, Int>()
   for job in jobs {
-    for id in @jobs[job] { counts.increment(id) }
+    invariant every id, count in counts { @has_setting(id) and count >= 0 }
+
+    for id in @jobs[job] {
+      invariant every each, count in counts { @has_setting(each) and count >= 0 }
+
+      counts.increment(id)
+    }
   }
 
   ids = counts.keys().sorted()
-  ids.chunks_by(id => @name_of(id)).map(values => {
-    Column { name: @name_of(values[0]), values, job_count: values.sum(id => counts[id]) }
+  prove every id in ids { counts.has(id) }
+  by_name = ids.chunks_by(id => @name_of(id))
+  prove every values in by_name {
+    every id in values { counts.has(id) }
+  }
+
+  by_name.map(values => {
+    Column { name: @name_of(values[0]), values, job_count: values.sum(id => i128(counts[id])) }
   })
 }
 
 // The bytes that an axis with these values takes in the text.
 pub fn Catalog.axis_size(self, values: [SettingId]) -> TextSize {
+  proved require values.size > 0, @has_settings(values)
+
   @names[@name_of(values[0])].axis_frame_size + values.sum(id => @items[id].size_in_axis)
 }
 
-pub fn Catalog.size_in_entry(self, id: SettingId) -> TextSize { @items[id].size_in_entry }
+pub fn Catalog.size_in_entry(self, id: SettingId) -> TextSize {
+  proved require @has_setting(id)
+
+  @items[id].size_in_entry
+}
 
 // The bytes that an exclusion or an addition takes in the text.
 pub fn Catalog.entry_size(self, entry: [SettingId]) -> TextSize {
+  proved require @has_settings(entry)
+
   F64(yaml.entry_frame_size) + entry.sum(id => @size_in_entry(id))
 }

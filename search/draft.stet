@@ -17,11 +17,27 @@ pub data Draft {
   listed: List<JobId> = [],
 }
 
+// Whether all of the draft's numbers are the catalog's, and each axis has a value.
+pub spec fn Draft.is_in(self, catalog: Catalog) -> Bool {
+  (every values in @axes { values.size > 0 })
+    and catalog.has_entries(@axes)
+    and catalog.has_entries(@exclusions)
+    and catalog.has_entries(@extras)
+    and catalog.has_jobs(@combined)
+    and catalog.has_jobs(@listed)
+}
+
+pub spec fn are_in(drafts: [Draft], catalog: Catalog) -> Bool {
+  every draft in drafts { draft.is_in(catalog) }
+}
+
 pub fn Draft.jobs(self) -> List<JobId> { (@combined + @listed).sorted() }
 
 pub fn Draft.job_count(self) -> Int { @combined.size + @listed.size }
 
 pub fn Draft.axis_names(self, catalog: Catalog) -> List<NameId> {
+  proved require @is_in(catalog)
+
   @axes.map(values => catalog.name_of(values[0]))
 }
 
@@ -31,6 +47,9 @@ pub fn Draft.is_only_axes(self) -> Bool {
 
 // Becomes the other draft if that's shorter, and returns whether it did.
 pub fn Draft.improve(edit self, catalog: Catalog, take other: Draft) -> ignorable Bool {
+  proved require @is_in(catalog), other.is_in(catalog)
+  claim self == other or self == old self
+
   if other.size(catalog) >= @size(catalog) { return false }
   self = other
   true
@@ -38,6 +57,8 @@ pub fn Draft.improve(edit self, catalog: Catalog, take other: Draft) -> ignorabl
 
 // The bytes that the draft takes in the text, with the separator after it.
 pub fn Draft.size(self, catalog: Catalog) -> TextSize {
+  proved require @is_in(catalog)
+
   var size = F64(yaml.document_size) + @axes.sum(values => catalog.axis_size(values))
   if not @exclusions.is_empty() { size += F64(yaml.section_size) }
   if not (@extras.is_empty() and @listed.is_empty()) { size += F64(yaml.section_size) }
@@ -49,6 +70,8 @@ pub fn Draft.size(self, catalog: Catalog) -> TextSize {
 }
 
 pub fn Draft.to_matrix(self, catalog: Catalog) -> Matrix {
+  proved require @is_in(catalog)
+
   additions = @extras + @listed.map(job => catalog.jobs[job])
   Matrix {
     axes: Map.of(@axes, values => {
@@ -60,5 +83,7 @@ pub fn Draft.to_matrix(self, catalog: Catalog) -> Matrix {
 }
 
 fn to_settings(catalog: Catalog, entry: [SettingId]) -> Settings {
+  proved require catalog.has_settings(entry)
+
   canonical.to_settings(entry.map(id => catalog.setting(id)))
 }

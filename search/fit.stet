@@ -15,14 +15,23 @@ const max_axis_trials = 24
 
 // Makes one attempt, on the likeliest axes.
 pub fn quickly(catalog: Catalog, jobs: [JobId]) -> Draft {
+  proved require catalog.has_jobs(jobs)
+  claim result.is_in(catalog)
+
   on_axes(catalog, jobs, axes.guess(catalog, jobs))
 }
 
 // Starts from these axes, and keeps making changes while they shorten the matrix.
 pub fn thoroughly(catalog: Catalog, jobs: [JobId], first_axes: [NameId]) -> Draft {
+  proved require catalog.has_jobs(jobs)
+  claim result.is_in(catalog)
+
   names = better_axes(catalog, jobs, first_axes)
-  var best = restoring.shorten(catalog, on_axes(catalog, jobs, names))
-  best.improve(catalog, restoring.shorten(catalog, on_axes(catalog, jobs, names, keeps_rare: true)))
+  var best = restoring.shorten(catalog, on_axes(catalog, jobs, names), names)
+  best.improve(
+    catalog,
+    restoring.shorten(catalog, on_axes(catalog, jobs, names, keeps_rare: true), names),
+  )
   best
 }
 
@@ -33,9 +42,19 @@ pub fn on_axes(
   names: [NameId],
   keeps_rare: Bool = false,
 ) -> Draft {
+  proved require catalog.has_jobs(jobs)
+  claim result.is_in(catalog), catalog.all_have(result.combined, names)
+
   var combined = layout.combinable(catalog, jobs, names)
   while values_to_drop(catalog, combined, names, keeps_rare) is some(dropped) {
+    invariant catalog.all_have(combined, names)
+    decreases combined.size
+
+    size_before = combined.size
     combined.retain(job => not catalog.jobs[job].any(id => dropped.has(id)))
+
+    // This shows that the loop ends even to a check that proves no claims, as `stet add` is.
+    if combined.size == size_before { never }
   }
 
   var best = Draft { listed: jobs }
@@ -45,9 +64,13 @@ pub fn on_axes(
 
 // Tries adding or removing one axis at a time. Other names may then gain or lose their places.
 fn better_axes(catalog: Catalog, jobs: [JobId], first_axes: [NameId]) -> List<NameId> {
+  proved require catalog.has_jobs(jobs)
+
   var names = copy first_axes, best = on_axes(catalog, jobs, names)
   var allowed = axes.candidates(catalog, jobs)
   for name in allowed.first_items(max_axis_trials).list() {
+    invariant best.is_in(catalog)
+
     others = allowed.filter(other => other != name)
     is_axis = names.has(name)
     trial = if is_axis {
@@ -74,21 +97,23 @@ fn values_to_drop(
   names: [NameId],
   keeps_rare: Bool,
 ) -> Set<SettingId>? {
-  tallies = names.map(name => {
-    var counts = Map<SettingId, Int>()
-    for job in jobs {
-      counts.increment(catalog.lookup(job, name) else panic("a job lacks an axis"))
-    }
+  proved require catalog.all_have(jobs, names)
 
-    counts
-  })
+  // Some job always has one of the values, so dropping them makes progress.
+  claim if result is some(dropped) {
+    any job in jobs {
+      any id in catalog.jobs[job] { dropped.has(id) }
+    }
+  }
+
+  tallies = names.map(name => tally(catalog, jobs, name))
 
   // This is a float because the product may be far too large for an Int.
   var combinations = 1.0
   for counts in tallies { combinations *= F64(counts.size) }
 
   varied = tallies.filter(counts => counts.size > 1)
-  counts = try varied.min_by(each => lowest(each) * each.size)
+  counts = try varied.min_by(each => i128(lowest(each)) * each.size)
   uses = lowest(counts)
 
   // A rule of thumb: a value that many jobs share tends to need only a few broad exclusions, so it
@@ -98,11 +123,46 @@ fn values_to_drop(
 
   // With hundreds of flags that are each set in one job, a round for each axis would be too slow.
   tied = varied.filter(other => other.size == counts.size and lowest(other) == uses)
-  Set.of(tied.first_items(max(tied.size / 2, 1)).flat_map(other => {
-    other.filter_map((id, count) => if count == uses { id } else { none })
-  }))
+  prove tied.size > 0 and tallies.has(tied[0]) and lowest(tied[0]) == uses
+  var rarest = Set<SettingId>()
+  for done, other in tied.first_items(max(tied.size / 2, 1)) {
+    invariant if done > 0 {
+      any id, _ in tied[0] { rarest.has(id) }
+    }
+
+    rarest.extend(with_count(other, uses))
+  }
+
+  prove every id, _ in tied[0] {
+    any job in jobs { catalog.jobs[job].has(id) }
+  }
+
+  rarest
+}
+
+fn with_count(counts: Map<SettingId, Int>, wanted: Int) -> List<SettingId> {
+  claim every id, count in counts {
+    if count == wanted { result.has(id) }
+  }
+
+  counts.filter((_, count) => count == wanted).keys()
+}
+
+// Counts the jobs that have each of the name's values.
+fn tally(catalog: Catalog, jobs: [JobId], name: NameId) -> Map<SettingId, Int> {
+  proved require catalog.all_have(jobs, [name])
+  claim every id, _ in result {
+    any job in jobs { catalog.jobs[job].has(id) }
+  }
+
+  var counts = Map<SettingId, Int>()
+  for job in jobs { counts.increment(catalog.lookup(job, name) else never) }
+  counts
 }
 
 fn lowest(counts: Map<SettingId, Int>) -> Int {
-  counts.values().min() else panic("an axis has a value")
+  proved require counts.size > 0
+  claim any _, count in counts { count == result }
+
+  counts.values().min() else never
 }

@@ -3,7 +3,7 @@
 
 part proofs/grid
 
-import ./catalog { Entry, SettingId, TextSize }
+import ./catalog { Catalog, Entry, SettingId }
 
 // The number of a combination. Its digits are the positions of its values on the axes.
 pub type Cell = Int
@@ -37,7 +37,7 @@ data Block { pattern: Pattern, covered: List<Cell> }
 
 // Each axis has to have its values in order. Returns none if no list could hold all the cells.
 pub fn Grid.new(axes: [List<SettingId>]) -> Grid? {
-  require axes.all(values => values.size >= 1)
+  proved require every values in axes { values.size >= 1 }
   claim if result is some(grid) { grid.axis_count() == axes.size }
   claim if result is some(grid) {
     every id: Int {
@@ -70,6 +70,12 @@ pub spec fn Grid.has_value(self, id: SettingId) -> Bool {
   any axis in @axes { axis.values.has(id) }
 }
 
+pub spec fn Grid.is_in(self, catalog: Catalog) -> Bool {
+  every id: Int {
+    if @has_value(id) { catalog.has_setting(id) }
+  }
+}
+
 // Takes one value for each axis.
 pub fn Grid.cell(self, values: [SettingId]) -> Cell {
   require values.size == @axis_count()
@@ -90,12 +96,9 @@ pub fn Grid.cell(self, values: [SettingId]) -> Cell {
 
 // Returns patterns that do as the marks ask, and none that the others make unnecessary. It prefers
 // those that cover many cells for their size.
-pub inline fn Grid.cover(
-  self,
-  marks: [Mark],
-  size_of: fn([SettingId]) -> TextSize,
-) -> List<Pattern> {
+pub fn Grid.cover(self, catalog: Catalog, marks: [Mark]) -> List<Pattern> {
   require marks.size == @size
+  proved require @is_in(catalog)
   claim every pattern in result { @can_give(pattern, marks) }
 
   // The counts are wide so that it's simple to prove that they can't overflow.
@@ -110,24 +113,56 @@ pub inline fn Grid.cover(
     :cover(label) = mark else continue
     if times_covered[seed] > 0 { continue }
 
-    places = @places(seed)
-    var choices =
-      List.filled_by(max(places.size, 1), first => widen(marks, seed, label, places, first))
-    best = choices.find_max_by(block => {
-      F64(block.covered.count(cell => times_covered[cell] == 0)) / size_of(block.pattern.settings)
-    }) else never
-
-    for i, cell in choices[best].covered {
+    block = @best_block(catalog, marks, seed, label, times_covered)
+    for i, cell in block.covered {
       invariant times_covered.size == @size
       invariant every times in times_covered { 0 <= times <= seed * Size.max_items() + i }
 
       times_covered[cell] += 1
     }
 
-    blocks.push(choices.swap_remove(best))
+    blocks.push(block)
   }
 
   needed_patterns(blocks, times_covered)
+}
+
+// Widens the seed from each axis in turn, and keeps the block that newly covers the most per byte.
+fn Grid.best_block(
+  self,
+  catalog: Catalog,
+  marks: [Mark],
+  seed: Cell,
+  label: Int,
+  times_covered: [i128],
+) -> Block {
+  proved require @is_in(catalog),
+    0 <= seed < @size,
+    marks.size == @size,
+    times_covered.size == @size
+  claim result.pattern.label == label and are_between(result.covered, 0, @size - 1)
+  claim every id in result.pattern.settings { @has_value(id) }
+
+  places = @places(seed)
+  var best = widen(marks, seed, label, places, 0)
+  var best_score = best.score(catalog, times_covered)
+  for first in 1..places.size {
+    invariant best.pattern.label == label and are_between(best.covered, 0, @size - 1)
+    invariant every id in best.pattern.settings { @has_value(id) }
+
+    block = widen(marks, seed, label, places, first)
+    score = block.score(catalog, times_covered)
+    if score > best_score { (best, best_score) = (block, score) }
+  }
+
+  best
+}
+
+fn Block.score(self, catalog: Catalog, times_covered: [i128]) -> F64 {
+  proved require are_between(@covered, 0, times_covered.size - 1),
+    catalog.has_settings(@pattern.settings)
+
+  F64(@covered.count(cell => times_covered[cell] == 0)) / catalog.entry_size(@pattern.settings)
 }
 
 // Whether a pattern has one of the marks' labels, and only values from the axes.
@@ -156,7 +191,8 @@ fn needed_patterns(take blocks: List<Block>, take times_covered: List<i128>) -> 
         invariant times_covered.size == (old times_covered).size
         invariant every times in times_covered { times >= -done * Size.max_items() - i }
 
-        times_covered[cell] -= 1
+        // `stet add` would report a plain `-= 1` as unproved, though this proof covers it.
+        times_covered[cell] = times_covered[cell].checked_sub(1) else never
       }
     }
   }

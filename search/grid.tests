@@ -1,3 +1,6 @@
+import ../model/canonical
+import ../model/samples { job }
+
 const axes: List<List<SettingId>> = [[10, 11], [20, 21, 22], [30, 31]]
 
 fn grid() -> Grid { Grid(axes) else panic("it has only 12 cells") }
@@ -7,7 +10,11 @@ fn combinations() -> List<Entry> {
   axes[2].flat_map(c => axes[1].flat_map(b => axes[0].map(a => [a, b, c].list())))
 }
 
-fn cover(marks: [Mark]) -> List<Pattern> { grid().cover(marks, settings => F64(1 + settings.size)) }
+// The catalog has 32 settings, which all take the same number of bytes.
+fn cover(marks: [Mark]) -> List<Pattern> {
+  catalog = Catalog(canonical.distinct_jobs(List.filled_by(32, i => job("a={10 + i}"))))
+  grid().cover(catalog, marks)
+}
 
 fn matches(pattern: Pattern, values: Entry) -> Bool { pattern.settings.all(id => values.has(id)) }
 

@@ -10,8 +10,13 @@ import ./grid { Cell, Grid, Mark }
 // A listed job only becomes a job of its own if no combination agrees with it on the axes. So a job
 // has to be listed too if another agrees with it on each axis that the other has.
 pub fn combinable(catalog: Catalog, jobs: [JobId], axes: [NameId]) -> List<JobId> {
+  proved require catalog.has_jobs(jobs)
+  claim catalog.all_have(result, axes)
+
   var jobs_at = Map<Entry, Int>(), shapes = Set<List<NameId>>()
-  for job in jobs {
+  for done, job in jobs {
+    invariant every each in jobs[..done] { jobs_at.has(catalog.select(each, axes)) }
+
     on_axes = catalog.select(job, axes)
     jobs_at.increment(on_axes)
     if on_axes.size < axes.size { shapes.put(on_axes.map(id => catalog.name_of(id))) }
@@ -28,11 +33,18 @@ pub fn combinable(catalog: Catalog, jobs: [JobId], axes: [NameId]) -> List<JobId
 // Returns a matrix in which the `combined` jobs are combinations, and the other jobs are listed.
 // They have to be some of those that `combinable` returns. A listed job's combination is excluded.
 pub fn lay_out(catalog: Catalog, jobs: [JobId], axes: [NameId], combined: [JobId]) -> Draft {
+  proved require catalog.has_jobs(jobs), catalog.all_have(combined, axes)
+  claim result.is_in(catalog), catalog.all_have(result.combined, axes)
+
   var on_axes = List<Column>(), determined = List<Column>()
   for column in catalog.columns(combined) {
+    invariant every each in on_axes {
+      catalog.has_column(each) and (each.values.size == 1 or axes.has(each.name))
+    }
+
     // A setting that all of the combinations share reads best as an axis with one value.
     is_shared = column.values.size == 1 and column.job_count == combined.size
-    if axes.has(column.name) or (is_shared and catalog.can_be_axis(column.name)) {
+    if axes.has(column.name) or (is_shared and catalog.can_be_axis(column)) {
       on_axes.push(column)
     } else {
       determined.push(column)
@@ -57,7 +69,10 @@ pub fn lay_out(catalog: Catalog, jobs: [JobId], axes: [NameId], combined: [JobId
 }
 
 fn exclusions(catalog: Catalog, grid: Grid, wanted_cells: [Cell]) -> List<Entry> {
+  proved require grid.is_in(catalog), every cell in wanted_cells { 0 <= cell < grid.size }
+  claim catalog.has_entries(result)
+
   var marks = List.filled(grid.size, Mark.cover(0))
   for cell in wanted_cells { marks[cell] = :avoid }
-  grid.cover(marks, entry => catalog.entry_size(entry)).map(pattern => pattern.settings)
+  grid.cover(catalog, marks).map(pattern => pattern.settings)
 }

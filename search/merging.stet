@@ -1,7 +1,7 @@
 // Joins matrices that splitting left apart, such as the odd jobs of several families.
 
 import ./catalog { Catalog }
-import ./draft { Draft }
+import ./draft { Draft, are_in }
 import ./fit
 
 // A matrix is tried with only this many others, so that the work doesn't grow with their square.
@@ -9,11 +9,18 @@ const max_partners = 8
 
 // Returns drafts for the same jobs, with pairs joined wherever that's shorter and within the limit.
 pub fn merge(catalog: Catalog, take drafts: List<Draft>, job_limit: Int) -> List<Draft> {
+  proved require are_in(drafts, catalog)
+  claim are_in(result, catalog)
+
   drafts.sort_by(draft => -draft.job_count())
   var merged = List<Draft>()
   for draft in take drafts {
+    invariant are_in(merged, catalog)
+
     var best: (Int, Draft)? = none, best_saving = 0.0, tried = 0
     for i, partner in reverse merged {
+      invariant if best is some((at, found)) { 0 <= at < merged.size and found.is_in(catalog) }
+
       if tried == max_partners { break }
       if partner.job_count() + draft.job_count() > job_limit { continue }
 
@@ -33,6 +40,9 @@ pub fn merge(catalog: Catalog, take drafts: List<Draft>, job_limit: Int) -> List
 }
 
 fn join(catalog: Catalog, first: Draft, second: Draft) -> Draft {
+  proved require first.is_in(catalog), second.is_in(catalog)
+  claim result.is_in(catalog)
+
   jobs = (first.jobs() + second.jobs()).sorted()
   var best = fit.quickly(catalog, jobs)
   best.improve(catalog, fit.on_axes(catalog, jobs, first.axis_names(catalog)))

@@ -1,6 +1,6 @@
 // Shortens a matrix by excluding more than it has to, and listing the wanted jobs that it loses.
 
-import ./catalog { Catalog, Entry, JobId, SettingId, TextSize }
+import ./catalog { Catalog, Entry, JobId, NameId, SettingId, TextSize }
 import ./draft { Draft }
 import ./layout
 
@@ -8,12 +8,19 @@ import ./layout
 const attempts_per_round = 32
 const max_rounds = 4
 
-pub fn shorten(catalog: Catalog, take draft: Draft) -> Draft {
+// The draft has to have been laid out on these axes.
+pub fn shorten(catalog: Catalog, take draft: Draft, axes: [NameId]) -> Draft {
+  proved require draft.is_in(catalog), catalog.all_have(draft.combined, axes)
+  claim result.is_in(catalog)
+
   jobs = draft.jobs()
-  axes = draft.axis_names(catalog)
   for _ in 0..max_rounds {
+    invariant draft.is_in(catalog) and catalog.all_have(draft.combined, axes)
+
     size_before = draft.size(catalog)
     for pattern in promising_patterns(catalog, draft).first_items(attempts_per_round) {
+      invariant draft.is_in(catalog) and catalog.all_have(draft.combined, axes)
+
       combined = draft.combined.filter(job => not matches(catalog, job, pattern))
       draft.improve(catalog, layout.lay_out(catalog, jobs, axes, combined))
     }
@@ -26,9 +33,15 @@ pub fn shorten(catalog: Catalog, take draft: Draft) -> Draft {
 
 // Returns patterns whose jobs look cheaper to list than the entries that they now need, best first.
 fn promising_patterns(catalog: Catalog, draft: Draft) -> List<Entry> {
+  proved require draft.is_in(catalog)
+
   var replaced_size = Map<Entry, TextSize>()
   for exclusion in draft.exclusions {
+    invariant every each, _ in replaced_size { catalog.has_settings(each) }
+
     for pattern in broader_patterns(exclusion) {
+      invariant every each, _ in replaced_size { catalog.has_settings(each) }
+
       replaced_size.get_or_insert(pattern, 0.0) += catalog.entry_size(exclusion)
     }
   }
@@ -50,6 +63,10 @@ fn promising_patterns(catalog: Catalog, draft: Draft) -> List<Entry> {
 
 // Returns the parts of an exclusion that have one of its settings, or two, or all but one.
 fn broader_patterns(exclusion: [SettingId]) -> Set<Entry> {
+  claim every pattern in result {
+    every id in pattern { exclusion.has(id) }
+  }
+
   var patterns = Set<Entry>()
   for i, id in exclusion {
     patterns.put([id])
@@ -62,5 +79,7 @@ fn broader_patterns(exclusion: [SettingId]) -> Set<Entry> {
 }
 
 fn matches(catalog: Catalog, job: JobId, pattern: [SettingId]) -> Bool {
+  proved require catalog.has_job(job)
+
   pattern.all(id => catalog.jobs[job].has(id))
 }

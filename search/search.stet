@@ -5,7 +5,7 @@ import ../model/canonical { Job }
 import ../model/matrix { Matrix }
 import ./axes
 import ./catalog { Catalog, JobId, TextSize }
-import ./draft { Draft }
+import ./draft { Draft, are_in }
 import ./fit
 import ./merging
 import ./partitions
@@ -14,7 +14,11 @@ import ./partitions
 // level, jobs are only cut up to fit the limit.
 const max_levels = 16
 
+type Levels = Int where 0 <= it <= max_levels
+
 pub fn propose(wanted: [Job], job_limit: Int) -> List<Matrix> {
+  require job_limit >= 1
+
   if wanted.is_empty() { return [] }
 
   catalog = Catalog(wanted)
@@ -22,11 +26,13 @@ pub fn propose(wanted: [Job], job_limit: Int) -> List<Matrix> {
   drafts.sorted_by(draft => draft.jobs()).map(draft => draft.to_matrix(catalog))
 }
 
-fn arrange(catalog: Catalog, jobs: [JobId], job_limit: Int, levels: Size) -> List<Draft> {
+fn arrange(catalog: Catalog, jobs: [JobId], job_limit: Int, levels: Levels) -> List<Draft> {
+  proved require catalog.has_jobs(jobs), job_limit >= 1
   decreases levels
+  claim are_in(result, catalog)
 
   if levels == 0 {
-    return jobs.chunks(job_limit).map(part => fit.quickly(catalog, part))
+    return partitions.cut_up(jobs, job_limit).map(part => fit.quickly(catalog, part))
   }
 
   names = axes.guess(catalog, jobs)
@@ -34,13 +40,13 @@ fn arrange(catalog: Catalog, jobs: [JobId], job_limit: Int, levels: Size) -> Lis
   is_within_limit = jobs.size <= job_limit
   if is_within_limit and whole.is_only_axes() { return [whole] }
 
-  suggestions = partitions.suggest(catalog, whole, names, job_limit)
+  suggestions = partitions.suggest(catalog, jobs, whole, names, job_limit)
   sizes = suggestions.map(parts => parts.sum(part => estimate(catalog, part, job_limit)))
   if is_within_limit and sizes.all(size => size >= whole.size(catalog)) {
     return [fit.thoroughly(catalog, jobs, names)]
   }
 
-  best = sizes.find_min_by(size => size) else panic("jobs over the limit can always be divided")
+  best = sizes.find_min_by(size => size) else never
 
   // allow(deep-input): it goes at most max_levels deep.
   pieces = suggestions[best].flat_map(part => arrange(catalog, part, job_limit, levels - 1))
@@ -54,6 +60,8 @@ fn arrange(catalog: Catalog, jobs: [JobId], job_limit: Int, levels: Size) -> Lis
 
 // Guesses the size of the jobs' text. If they need several matrices, each repeats the axes.
 fn estimate(catalog: Catalog, jobs: [JobId], job_limit: Int) -> TextSize {
+  proved require catalog.has_jobs(jobs), job_limit >= 1
+
   draft = fit.quickly(catalog, jobs)
   more_matrices = (jobs.size - 1) / job_limit
   draft.size(catalog) + F64(more_matrices) * Draft { axes: draft.axes }.size(catalog)
@@ -61,9 +69,14 @@ fn estimate(catalog: Catalog, jobs: [JobId], job_limit: Int) -> TextSize {
 
 // Returns the first, unless the second is shorter.
 fn shorter(catalog: Catalog, take first: List<Draft>, take second: List<Draft>) -> List<Draft> {
+  proved require are_in(first, catalog), are_in(second, catalog)
+  claim are_in(result, catalog)
+
   if total_size(catalog, second) < total_size(catalog, first) { second } else { first }
 }
 
 fn total_size(catalog: Catalog, drafts: [Draft]) -> TextSize {
+  proved require are_in(drafts, catalog)
+
   drafts.sum(draft => draft.size(catalog))
 }

@@ -12,6 +12,11 @@ pub proof fn order_and_repeats_are_ignored(a: [Settings], b: [Settings], job_lim
     text_a == text_b
   }
 
+  // If one gets a text, so does the other, unless there's no memory to sort it.
+  claim if write(a, job_limit) returns _ and canonical.distinct_jobs(b) returns _ {
+    write(b, job_limit) returns _
+  }
+
   if canonical.distinct_jobs(a) returns forms_a and canonical.distinct_jobs(b) returns forms_b {
     canonical.order_is_lost(forms_a, a, forms_b, b)
   }

@@ -1,0 +1,80 @@
+// Tries what a service asks of a matrix beyond the jobs that it gives, and the order of its axes.
+import jobmatrix { Matrix, Settings, Value }
+import random
+
+// Values in the same row are equal to a service that ignores case and type.
+const lookalikes: List<List<Value>> = [
+  [:text("debug"), :text("Debug")],
+  [:int(1), :text("1"), :bool(true)],
+  [:int(0), :text(""), :bool(false)],
+  [:int(2), :text("2.0")],
+  [:int(3)],
+  [:text("release")],
+  [:text("x")],
+  [:text("z")],
+]
+
+fn row_of(value: Value) -> Int? { lookalikes.find_where(row => row.has(value)) }
+
+// Returns most of the combinations of a few axes.
+fn random_jobs(seed: u64) -> List<Settings> {
+  var rng = random.new(seed), matrix = Matrix {}
+  for _ in 0..4 {
+    var values = lookalikes.flatten()
+    rng.shuffle(edit values)
+    name = rng.choice(["a", "A", "b", "c", "d", "e", "include", "Exclude"].list())
+      else panic("there are names")
+    matrix.axes[name] = values.first_items(1 + rng.below(3))
+  }
+
+  var jobs = List<Settings>()
+  for job in matrix.expand() {
+    if rng.below(8) > 0 { jobs.push(job) }
+  }
+
+  jobs
+}
+
+test "nothing on an axis can be mistaken for something else" (seed: u64) {
+  for matrix in jobmatrix.plan(random_jobs(seed)) {
+    entries = matrix.exclude + matrix.include
+    names = matrix.axes.keys() + entries.flat_map(entry => entry.keys())
+    for axis, values in matrix.axes {
+      expect not ["exclude", "include"].any(section => axis.equals_no_case_ascii(section))
+      expect names.all(name => name == axis or not name.equals_no_case_ascii(axis))
+
+      compared = values + entries.filter_map(entry => copy entry.get(axis))
+      expect compared.all(a => compared.all(b => a == b or row_of(a) != row_of(b)))
+    }
+  }
+}
+
+test "an exclusion names only axes, and only their values" (seed: u64) {
+  for matrix in jobmatrix.plan(random_jobs(seed)) {
+    for exclusion in matrix.exclude {
+      expect exclusion.all(
+        (name, value) => matrix.axes.get(name) is some(values) and values.has(value)
+      )
+    }
+  }
+}
+
+test "axes are in order of their bytes, and values go from Bools to numbers to texts" {
+  values: List<Value> = [
+    :text("b"),
+    :int(10),
+    :text("B2"),
+    :bool(true),
+    :int(-5),
+    :bool(false),
+    :int(9),
+  ]
+  matrix = Matrix { axes: Map.of_pairs([("a", values), ("Z", [Value.int(2), :int(1)].list())]) }
+  expect jobmatrix.write(matrix.expand())
+    == "matrix:\n  Z: [1, 2]\n  a: [false, true, -5, 9, 10, B2, b]\n"
+}
+
+test "an expression is written as it's given" {
+  job: Settings = Map.of_pairs([("os", Value.text(`${{ inputs.os }}`))])
+  expect jobmatrix.write([job]).contains(`["${{ inputs.os }}"]`)
+}

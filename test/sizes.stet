@@ -1,0 +1,58 @@
+// Times the lists in README.md's table, and fails if one takes far longer than the table says. It
+// also fails if one is written as a plain list, which is what a bug in the search would lead to.
+
+import jobmatrix { Matrix, Settings, Value }
+import random
+
+// These leave room for a slow or busy machine.
+const slowdown_allowed = 10
+const least_time_allowed = 2s
+
+fn main() -> u8 {
+  results = [
+    is_as_usual("256 jobs in a grid", grid(4, 4), 1ms),
+    is_as_usual("100,000 jobs in a grid", grid(5, 10), 3s),
+    is_as_usual("200 jobs with 10 random flags", drawn(200, 10, 2), 100ms),
+    is_as_usual("200 jobs with 20 random flags", drawn(200, 20, 2), 1s),
+    is_as_usual("200 jobs with 40 random flags", drawn(200, 40, 2), 4s),
+    is_as_usual("200 jobs with 100 random flags", drawn(200, 100, 2), 10s),
+    is_as_usual("10,000 jobs with 8 random settings", drawn(10_000, 8, 5), 9s),
+  ]
+
+  if results.has(false) { 1 } else { 0 }
+}
+
+fn is_as_usual(title: Str, jobs: [Settings], usual_time: Duration) -> Bool {
+  start = Clock.monotonic()
+  matrices = jobmatrix.plan(jobs)
+  took = Clock.monotonic() - start
+
+  has_axes = matrices.any(matrix => not matrix.axes.is_empty())
+  Console.print("{title}: {took}{if has_axes { "" } else { ", as a plain list" }}")
+  has_axes and took <= max(usual_time * slowdown_allowed, least_time_allowed)
+}
+
+fn grid(axis_count: Int, value_count: Int) -> List<Settings> {
+  var matrix = Matrix {}
+  for axis in 0..axis_count {
+    matrix.axes["a{axis}"] = List.filled_by(value_count, i => Value.int(i))
+  }
+
+  matrix.expand()
+}
+
+// Each job has every setting, with a value drawn at random. A setting with two values is a flag.
+fn drawn(job_count: Int, setting_count: Int, value_count: Int) -> List<Settings> {
+  var rng = random.new(1), jobs = List<Settings>()
+  for _ in 0..job_count {
+    var job = Settings()
+    for setting in 0..setting_count {
+      value = rng.below(value_count)
+      job["flag{setting}"] = if value_count == 2 { :bool(value == 1) } else { :int(value) }
+    }
+
+    jobs.push(job)
+  }
+
+  jobs
+}

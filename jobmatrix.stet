@@ -42,6 +42,7 @@ export fn write(jobs: [Settings], job_limit: Int = default_job_limit) -> Text fa
 
   // The text reads back as plan's matrices, so what's claimed of those is true of the text.
   claim if succeeds { reading.says(result, plan(jobs, job_limit)) }
+  claim if succeeds { result == yaml.documents(plan(jobs, job_limit)) }
 
   yaml.documents(plan(jobs, job_limit))
 }
@@ -95,7 +96,8 @@ export fn plan(jobs: [Settings], job_limit: Int = default_job_limit) -> List<Mat
   matrices
 }
 
-// Returns one matrix as a YAML document, whose only key is "matrix".
+// Returns one matrix as a YAML document, whose only key is "matrix". If you build the matrix
+// yourself, no axis may be named "exclude" or "include", and no axis or entry may be empty.
 export fn to_yaml(one: Matrix) -> Text {
   claim if yaml.is_writable(one) { reading.says(result, [one]) }
 

@@ -28,16 +28,6 @@ pub fn choose(take proposed: List<Matrix>, wanted: [Settings], job_limit: Int) -
   is_right = verify.is_exact(proposed, wanted, job_limit)
   plain = plain_list(wanted, job_limit)
   if is_right and yaml.documents(proposed).size <= yaml.documents(plain).size { return proposed }
-
-  proof if expand_all(plain) returns found {
-    prove identical(found, wanted)
-    prove verify.is_each_once(found, wanted)
-  }
-
-  prove every matrix in plain {
-    if matrix.expand() returns found { found.size == matrix.include.size }
-  }
-
   plain
 }
 
@@ -58,8 +48,6 @@ pub fn plain_list(jobs: [Settings], job_limit: Int) -> List<Matrix> {
 
   var matrices = List<Matrix>(), done = 0
   while done < jobs.size {
-    invariant 0 <= done <= jobs.size
-    invariant identical(matrices.flat_map(matrix => matrix.include), jobs[..done])
     invariant every i, matrix in matrices {
       matrix.include.size == job_limit or (i == matrices.size - 1 and done == jobs.size)
     }

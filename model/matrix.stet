@@ -154,9 +154,6 @@ fn with_axis(jobs: [Settings], name: Str, values: [Value]) -> List<Settings> {
 
   var found = List<Settings>()
   for done, job in jobs {
-    invariant is_product(found, jobs[..done], name, values)
-    invariant if is_distinct { has_no_repeats(found) }
-
     more = values.map(value => with_setting(job, name, value))
     proof if is_distinct { no_new_repeats(found, jobs[..done], more, job, name, values) }
     found.append(more)

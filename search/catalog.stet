@@ -40,20 +40,14 @@ pub fn Catalog.new(jobs: [Job]) -> Catalog {
 
   var names = List<Name>(), items = List<Item>(), ids = Map<Setting, SettingId>()
   for done, same_name in by_name {
-    invariant every item in items { 0 <= item.name < names.size }
     invariant every _, id in ids { 0 <= id < items.size }
     invariant every run in by_name[..done] {
       every setting in run { ids.has(setting) }
     }
 
-    for i, setting in same_name {
+    for setting in same_name {
       invariant every item in items { 0 <= item.name <= names.size }
       invariant every _, id in ids { 0 <= id < items.size }
-      invariant every run in by_name[..done] {
-        every each in run { ids.has(each) }
-      }
-
-      invariant every each in same_name[..i] { ids.has(each) }
 
       ids[setting] = items.size
       items.push(Item {

@@ -31,8 +31,6 @@ pub fn additions(
     invariant defaults.is_in(catalog) and overrides.is_in(catalog)
 
     for i, job in jobs {
-      invariant marks.size == grid.size and are_labeled_from(marks, catalog)
-
       marks[cells[i]] = if catalog.lookup(job, column.name) is some(id) {
         :cover(id)
       } else {

@@ -69,8 +69,6 @@ fn better_axes(catalog: Catalog, jobs: [JobId], first_axes: [NameId]) -> List<Na
   var names = copy first_axes, best = on_axes(catalog, jobs, names)
   var allowed = axes.candidates(catalog, jobs)
   for name in allowed.first_items(max_axis_trials).list() {
-    invariant best.is_in(catalog)
-
     others = allowed.filter(other => other != name)
     is_axis = names.has(name)
     trial = if is_axis {

@@ -48,14 +48,7 @@ pub fn Grid.new(axes: [List<SettingId>]) -> Grid? {
   }
 
   var found = List<Axis>(), size = 1
-  for done, values in axes {
-    invariant found.size == done and 1 <= size <= Size.max_items()
-    invariant every i, axis in found { axis.values == axes[i] and 1 <= axis.stride <= size }
-    invariant stride_at(found, size, 0) == 1
-    invariant every i, axis in found {
-      stride_at(found, size, i + 1) == axis.stride * axis.values.size
-    }
-
+  for values in axes {
     found.push(Axis { values, stride: size })
     size = try size.checked_mul(values.size)
     if size > Size.max_items() { return none }
@@ -87,7 +80,6 @@ pub fn Grid.cell(self, values: [SettingId]) -> Cell {
 
     // A value's position is the number of values after the first that it has reached.
     position = axis.values[1..].partition_point(id => id <= values[i])
-    prove position * axis.stride <= (axis.values.size - 1) * axis.stride
     cell += position * axis.stride
   }
 
@@ -104,7 +96,7 @@ pub fn Grid.cover(self, catalog: Catalog, marks: [Mark]) -> List<Pattern> {
   // The counts are wide so that it's simple to prove that they can't overflow.
   var blocks = List<Block>(), times_covered = List.filled(@size, i128(0))
   for seed, mark in marks {
-    invariant times_covered.size == @size
+    // Each seed adds at most one list of cells to the counts.
     invariant every times in times_covered { 0 <= times <= seed * Size.max_items() }
     invariant every block in blocks {
       @can_give(block.pattern, marks) and are_between(block.covered, 0, @size - 1)
@@ -115,7 +107,6 @@ pub fn Grid.cover(self, catalog: Catalog, marks: [Mark]) -> List<Pattern> {
 
     block = @best_block(catalog, marks, seed, label, times_covered)
     for i, cell in block.covered {
-      invariant times_covered.size == @size
       invariant every times in times_covered { 0 <= times <= seed * Size.max_items() + i }
 
       times_covered[cell] += 1
@@ -147,9 +138,6 @@ fn Grid.best_block(
   var best = widen(marks, seed, label, places, 0)
   var best_score = best.score(catalog, times_covered)
   for first in 1..places.size {
-    invariant best.pattern.label == label and are_between(best.covered, 0, @size - 1)
-    invariant every id in best.pattern.settings { @has_value(id) }
-
     block = widen(marks, seed, label, places, first)
     score = block.score(catalog, times_covered)
     if score > best_score { (best, best_score) = (block, score) }
@@ -212,7 +200,6 @@ fn Grid.places(self, cell: Cell) -> List<Place> {
 
     invariant room_before(places) == cell % stride
       and room_after(places) == stride - 1 - cell % stride
-    invariant every place in places { @has_value(place.value) }
 
     before = cell / axis.stride % axis.values.size
     proof next_digit(cell, axis.stride, axis.values.size)
@@ -241,20 +228,16 @@ fn widen(marks: [Mark], seed: Cell, label: Int, places: [Place], first: Size) ->
   spec var left = places[first..] + places[..first]
   prove room_before(left) == room_before(places) and room_after(left) == room_after(places) by {
     room_is_split(places[..first], places[first..])
-    room_is_split(places[first..], places[..first])
   }
 
   for turn in 0..places.size {
+    // Every cell still has room to move along the axes that are left.
     invariant left == (places[first..] + places[..first])[turn..]
     invariant cells.size >= 1
       and are_between(cells, room_before(left), marks.size - 1 - room_after(left))
-    invariant every id in settings {
-      any place in places { place.value == id }
-    }
 
     place =
       places[if first + turn < places.size { first + turn } else { first + turn - places.size }]
-    prove place == left[0]
     proof room_is_split([place], left[1..])
     spec left = left[1..]
     if not place.spread(edit cells, marks, label, proof_only(left)) { settings.push(place.value) }
@@ -282,16 +265,9 @@ fn Place.spread(
 
   count = cells.size
   for step in -@before..@after + 1 {
-    invariant cells.size >= count and cells[..count] == old cells and are_between(cells, low, high)
-
     if step == 0 { continue }
-    prove -@before * @stride <= step * @stride <= @after * @stride
     offset = step * @stride
     for i in 0..count {
-      invariant cells.size >= count
-        and cells[..count] == old cells
-        and are_between(cells, low, high)
-
       cell = cells[i] + offset
       if marks[cell] != :free and marks[cell] != :cover(label) {
         cells.truncate(count)

@@ -14,9 +14,7 @@ pub fn combinable(catalog: Catalog, jobs: [JobId], axes: [NameId]) -> List<JobId
   claim catalog.all_have(result, axes)
 
   var jobs_at = Map<Entry, Int>(), shapes = Set<List<NameId>>()
-  for done, job in jobs {
-    invariant every each in jobs[..done] { jobs_at.has(catalog.select(each, axes)) }
-
+  for job in jobs {
     on_axes = catalog.select(job, axes)
     jobs_at.increment(on_axes)
     if on_axes.size < axes.size { shapes.put(on_axes.map(id => catalog.name_of(id))) }

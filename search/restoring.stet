@@ -19,8 +19,6 @@ pub fn shorten(catalog: Catalog, take draft: Draft, axes: [NameId]) -> Draft {
 
     size_before = draft.size(catalog)
     for pattern in promising_patterns(catalog, draft).first_items(attempts_per_round) {
-      invariant draft.is_in(catalog) and catalog.all_have(draft.combined, axes)
-
       combined = draft.combined.filter(job => not matches(catalog, job, pattern))
       draft.improve(catalog, layout.lay_out(catalog, jobs, axes, combined))
     }

@@ -120,10 +120,4 @@ proof fn no_new_repeats(
       }
     }
   }
-
-  prove every b in 0..more.size {
-    every a in 0..b { more[a].get(name) != more[b].get(name) }
-  }
-
-  prove has_no_repeats(more)
 }

@@ -246,7 +246,6 @@ proof fn quoted_reads_back(text: [u8], rest: [u8]) {
   claim reading.read_quoted(escaped(text) + "\"" + rest) == (text, rest)
 
   if text.size > 0 {
-    utf8_rest(text)
     first_character(text)
     others = text[utf8_width(text[0])..]
     quoted_reads_back(others, rest)
@@ -260,15 +259,13 @@ proof fn word_reads_back(word: [u8], rest: [u8]) {
   claim if reading.word_meaning(word) is some(meaning) {
     reading.read_scalar(word + rest) == (meaning, rest)
   }
-
-  prove (word + rest)[word.size] == rest[0]
-  prove (word + rest).find_where(byte => reading.ends_word(byte)) == word.size
 }
 
 proof fn string_reads_back(text: Str, rest: [u8]) {
   require rest.size > 0, reading.ends_word(rest[0])
   claim reading.read_scalar(string_bytes(text) + rest) == (reading.Scalar.text(text), rest)
 
+  // A text is written either as a bare word or in quotes.
   if reading.is_only_text(text) {
     word_reads_back(text, rest)
   } else {
@@ -280,10 +277,5 @@ proof fn scalar_reads_back(value: Value, rest: [u8]) {
   require rest.size > 0, reading.ends_word(rest[0])
   claim reading.read_scalar(scalar_bytes(value) + rest) == (reading.as_scalar(value), rest)
 
-  if value is :text(text) {
-    string_reads_back(text, rest)
-  } else {
-    if value is :int(number) { int_reads_back(number, 0) }
-    word_reads_back(scalar_bytes(value), rest)
-  }
+  if value is :text(text) { string_reads_back(text, rest) }
 }

@@ -105,4 +105,8 @@ export fn to_yaml(one: Matrix) -> Text {
 }
 
 // Returns the jobs that the matrices give between them.
-export fn expand(matrices: [Matrix]) -> List<Settings> { matrix.expand_all(matrices) }
+export fn expand(matrices: [Matrix]) -> List<Settings> {
+  claim identical(result, matrices.flat_map(one => one.expand()))
+
+  matrix.expand_all(matrices)
+}

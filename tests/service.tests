@@ -1,6 +1,7 @@
 // Tries what a service asks of a matrix beyond the jobs that it gives, and the order of its axes.
 import jobmatrix { Matrix, Settings, Value }
 import random
+import ../model/samples
 
 // Values in the same row are equal to a service that ignores case and type.
 const lookalikes: List<List<Value>> = [
@@ -77,4 +78,17 @@ test "axes are in order of their bytes, and values go from Bools to numbers to t
 test "an expression is written as it's given" {
   job: Settings = Map.of_pairs([("os", Value.text(`${{ inputs.os }}`))])
   expect jobmatrix.write([job]).contains(`["${{ inputs.os }}"]`)
+}
+
+test "an exclusion of one value doesn't remove the job of an expression with that result" {
+  expression = Value.text(`${{ inputs.os }}`)
+  var wanted = Matrix { axes: samples.axes("db=a,b node=18,20,22 os=linux,mac") }
+  wanted.axes["os"].push(expression)
+  wanted.exclude.push(samples.job("node=18 os=linux"))
+
+  for matrix in jobmatrix.plan(wanted.expand()) {
+    if matrix.axes.get("os") is some(values) and values.has(expression) {
+      expect matrix.exclude.all(exclusion => exclusion.get("os") != Value.text("linux"))
+    }
+  }
 }

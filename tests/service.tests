@@ -17,11 +17,13 @@ const lookalikes: List<List<Value>> = [
 
 fn row_of(value: Value) -> Int? { lookalikes.find_where(row => row.has(value)) }
 
+const expressions: List<Value> = [:text(`${{ inputs.a }}`), :text(`re${{ vars.b }}`)]
+
 // Returns most of the combinations of a few axes.
-fn random_jobs(seed: u64) -> List<Settings> {
+fn random_jobs(seed: u64, choices: [Value] = lookalikes.flatten()) -> List<Settings> {
   var rng = random.new(seed), matrix = Matrix {}
   for _ in 0..4 {
-    var values = lookalikes.flatten()
+    var values = copy choices
     rng.shuffle(edit values)
     name = rng.choice(["a", "A", "b", "c", "d", "e", "include", "Exclude"].list())
       else panic("there are names")
@@ -48,6 +50,42 @@ test "nothing on an axis can be mistaken for something else" (seed: u64) {
       expect compared.all(a => compared.all(b => a == b or row_of(a) != row_of(b)))
     }
   }
+}
+
+type Row = Int where 0 <= it < lookalikes.size
+
+// What a service makes of a value: the first of its row, or of the row that it evaluates to.
+fn as_seen(value: Value, results: [Row]) -> Value {
+  row = if expressions.find(value) is some(i) { results[i] } else { row_of(value) else never }
+  lookalikes[row][0]
+}
+
+fn all_as_seen(entries: [Settings], results: [Row]) -> List<Settings> {
+  entries.map(entry => Map.of(entry.entry_list(), each => (each.key, as_seen(each.value, results))))
+}
+
+test "a service runs the wanted jobs, whatever its expressions turn out to be" (
+  seed: u64,
+  results: [Row; 2],
+) {
+  jobs = random_jobs(seed, lookalikes.flatten() + expressions)
+  run = jobmatrix.plan(jobs).flat_map(matrix => {
+    var seen = Matrix {
+      exclude: all_as_seen(matrix.exclude, results),
+      include: all_as_seen(matrix.include, results),
+    }
+
+    for name, values in matrix.axes {
+      seen.axes[name] = values.map(value => as_seen(value, results))
+    }
+
+    seen.expand()
+  })
+
+  // Jobs that the service can't tell apart still run once each.
+  wanted = all_as_seen(jobs, results)
+  expect run.size == wanted.size
+  expect wanted.all(job => run.count(other => other == job) == wanted.count(other => other == job))
 }
 
 test "an exclusion names only axes, and only their values" (seed: u64) {

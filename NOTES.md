@@ -15,8 +15,8 @@
 
 ## Other rules
 - "Shorter" means fewer bytes of text. A split that saves only a few bytes is still made.
-- A name is never an axis if a service could misread it as one. That covers `include` and `exclude`, names that differ only in case, and a name with two values that compare as equal when case and type are ignored, such as `Debug` and `debug`, or `1` and `"1"`. Such settings are written in additions.
-- Texts are written as they're given. An expression such as `${{ x }}` is left for the service to evaluate, and counts as different from every other value.
+- A name is never an axis if a service could misread it as one. That covers `include` and `exclude`, names that differ only in case, and a name with two values that GitHub could take for equal: `Debug` and `debug`, `1` and `"1"`, `1` and `true`, or an expression and anything else. Such settings are written in additions.
+- Texts are written as they're given. An expression such as `${{ x }}` is left for the service to evaluate. Two jobs that it makes alike both run.
 - Axes are in order of their names, by bytes. Their values are sorted too: Bools, then numbers, then texts.
 - A matrix's axes have at most 32 combinations for each job that it gives.
 - An empty list of jobs gives no matrices, and an empty text.

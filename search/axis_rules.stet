@@ -2,7 +2,8 @@
 //
 // A service matches exclusions and additions against the axes, and may compare loosely when it
 // does. GitHub Actions ignores case, and compares values of different types as numbers. So an
-// exclusion of "Debug" could remove "debug" too. Settings that aren't axes are never compared.
+// exclusion of "Debug" could remove "debug" too. It also evaluates expressions first, so one of
+// those could equal any value. Settings that aren't axes are never compared.
 
 import unicode
 import ../model/matrix { Value }
@@ -20,6 +21,8 @@ pub fn safe_axes(values_by_name: Map<Text, List<Value>>) -> Set<Text> {
 }
 
 fn has_lookalikes(values: [Value]) -> Bool {
+  if values.size > 1 and values.any(value => is_expression(value)) { return true }
+
   var texts = Set<Text>(), numbers = Set<u64>()
   for value in values {
     is_new = match value {
@@ -34,6 +37,8 @@ fn has_lookalikes(values: [Value]) -> Bool {
   // Two texts are compared as texts, so "3.1" and "3.10" can't be mistaken for each other.
   texts.any(text => as_number(text) is some(number) and numbers.has(number_key(number)))
 }
+
+fn is_expression(value: Value) -> Bool { value is :text(text) and text.contains(`${{`) }
 
 fn without_case(text: Str) -> Text { unicode.lower(unicode.upper(text)) }
 

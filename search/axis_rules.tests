@@ -28,3 +28,9 @@ test "a name can't be an axis if two of its values look alike" {
 
   expect safe_axes(Map.of_pairs([("a", values)])).is_empty()
 }
+
+test "a name with an expression can be an axis only if that's its one value" {
+  expression = Value.text(each(`${{ inputs.os }}`, `ubuntu-${{ vars.version }}`))
+  expect safe_axes(Map.of_pairs([("a", [expression].list())])).has("a")
+  expect safe_axes(Map.of_pairs([("a", [expression, :int(1)].list())])).is_empty()
+}

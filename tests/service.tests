@@ -124,9 +124,9 @@ test "an exclusion of one value doesn't remove the job of an expression with tha
   wanted.axes["os"].push(expression)
   wanted.exclude.push(samples.job("node=18 os=linux"))
 
-  for matrix in jobmatrix.plan(wanted.expand()) {
-    if matrix.axes.get("os") is some(values) and values.has(expression) {
-      expect matrix.exclude.all(exclusion => exclusion.get("os") != Value.text("linux"))
-    }
-  }
+  expect not jobmatrix.plan(wanted.expand()).any(matrix => {
+    matrix.axes.get("os") is some(values)
+      and values.has(expression)
+      and matrix.exclude.any(exclusion => exclusion.get("os") == Value.text("linux"))
+  })
 }

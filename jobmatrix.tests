@@ -28,3 +28,9 @@ test "by default, a matrix may have the 256 jobs that GitHub Actions allows, and
   expect plan(numbered[..256]).size == 1 and plan(numbered).size == 2
   expect write(numbered[..256]).count("matrix:") == 1 and write(numbered).count("matrix:") == 2
 }
+
+// The text would have the key "include" twice, and a reader that keeps the last loses the axis.
+test "an axis isn't written under the name of a section" {
+  matrix = Matrix { axes: samples.axes("a=1,2 include=1,2"), include: [job("x=1")] }
+  expect to_yaml(matrix).count("include:") == 1
+}

@@ -99,7 +99,7 @@ export fn plan(jobs: [Settings], job_limit: Int = default_job_limit) -> List<Mat
 // Returns one matrix as a YAML document, whose only key is "matrix". If you build the matrix
 // yourself, no axis may be named "exclude" or "include", and no axis or entry may be empty.
 export fn to_yaml(one: Matrix) -> Text {
-  claim if yaml.is_writable(one) { reading.says(result, [one]) }
+  claim if succeeds { reading.says(result, [one]) }
 
   yaml.document(one)
 }

@@ -17,6 +17,7 @@ import ./search/search
 pub type Value = matrix.Value
 pub type Settings = matrix.Settings
 pub type Matrix = matrix.Matrix
+pub type Unwritable = yaml.Unwritable
 
 // The most jobs that GitHub Actions runs from one matrix.
 pub const default_job_limit = 256
@@ -96,11 +97,13 @@ export fn plan(jobs: [Settings], job_limit: Int = default_job_limit) -> List<Mat
   matrices
 }
 
-// Returns one matrix as a YAML document, whose only key is "matrix". If you build the matrix
-// yourself, no axis may be named "exclude" or "include", and no axis or entry may be empty.
-export fn to_yaml(one: Matrix) -> Text {
+// Returns one matrix as a YAML document, whose only key is "matrix". It never fails for a matrix
+// that `plan` returned.
+export fn to_yaml(one: Matrix) -> Text fails Unwritable {
+  claim succeeds == yaml.is_writable(one)
   claim if succeeds { reading.says(result, [one]) }
 
+  if yaml.why_unwritable(one) is some(reason) { fail reason }
   yaml.document(one)
 }
 

@@ -32,5 +32,13 @@ test "by default, a matrix may have the 256 jobs that GitHub Actions allows, and
 // The text would have the key "include" twice, and a reader that keeps the last loses the axis.
 test "an axis isn't written under the name of a section" {
   matrix = Matrix { axes: samples.axes("a=1,2 include=1,2"), include: [job("x=1")] }
-  expect to_yaml(matrix).count("include:") == 1
+  expect to_yaml(matrix) fails :section_as_axis("include")
+  expect "{Unwritable.section_as_axis("include")}" == "an axis can't be named include"
+}
+
+test "a matrix with an empty part isn't written" {
+  expect to_yaml(Matrix {}) fails :empty_matrix
+  expect to_yaml(Matrix { axes: Map.of_pairs([("a", List<Value>())]) }) fails :empty_axis("a")
+  expect to_yaml(Matrix { axes: samples.axes("a=1"), exclude: [job("")] }) fails :empty_entry
+  expect to_yaml(Matrix { include: [job("")] }) fails :empty_entry
 }

@@ -27,20 +27,9 @@ pub fn is_exact(matrices: [Matrix], wanted: [Settings], job_limit: Int) -> Bool 
 // Whether a matrix can be written as text, gives from 1 to `job_limit` jobs, and isn't too sparse.
 fn is_allowed(matrix: Matrix, job_limit: Int) -> Bool {
   job_count = matrix.expand().size
-  can_be_written(matrix)
+  yaml.why_unwritable(matrix) is none
     and 1 <= job_count <= job_limit
     and combinations(matrix.axes).size <= 32 * job_count
-}
-
-fn can_be_written(matrix: Matrix) -> Bool {
-  claim result == yaml.is_writable(matrix)
-
-  matrix != Matrix {}
-    and matrix.axes.all(
-      (name, values) => name != "exclude" and name != "include" and values.size > 0
-    )
-    and matrix.exclude.all(entry => not entry.is_empty())
-    and matrix.include.all(entry => not entry.is_empty())
 }
 
 pub spec fn is_each_once(found: [Settings], wanted: [Settings]) -> Bool {

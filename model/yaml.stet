@@ -26,6 +26,42 @@ spec fn is_writable_axis(name: [u8], values: [Value]) -> Bool {
   name != "exclude" and name != "include" and values.size > 0
 }
 
+// Why a matrix has no text that a service would read as that matrix.
+pub type Unwritable =
+  // It has no axes, exclusions or additions.
+  | empty_matrix
+  // The axis with this name has no values.
+  | empty_axis(Text)
+  // An axis is named "exclude" or "include".
+  | section_as_axis(Text)
+  // An exclusion or an addition has no settings.
+  | empty_entry
+
+pub Unwritable is Shown {
+  fn text(self) -> Text {
+    match self {
+      :empty_matrix => "the matrix has nothing in it"
+      :empty_axis(name) => "the axis {name} has no values"
+      :section_as_axis(name) => "an axis can't be named {name}"
+      :empty_entry => "an exclusion or an addition has no settings"
+    }
+  }
+}
+
+pub fn why_unwritable(matrix: Matrix) -> Unwritable? {
+  claim (result is none) == is_writable(matrix)
+
+  if matrix == Matrix {} { return :empty_matrix }
+  for name, values in matrix.axes {
+    if name == "exclude" or name == "include" { return :section_as_axis(name) }
+    if values.is_empty() { return :empty_axis(name) }
+  }
+
+  if matrix.exclude.any(entry => entry.is_empty()) { return :empty_entry }
+  if matrix.include.any(entry => entry.is_empty()) { return :empty_entry }
+  none
+}
+
 // Returns one YAML document for each matrix.
 pub fn documents(matrices: [Matrix]) -> Text {
   claim result == documents_bytes(matrices)

@@ -6,7 +6,7 @@ import random
 import unittest
 
 import yaml
-from stet_jobmatrix import Problem, Value, write
+from stet_jobmatrix import Matrix, Problem, Unwritable, Value, to_yaml, write
 
 
 def to_value(plain):
@@ -116,6 +116,7 @@ class WriterTest(unittest.TestCase):
 
     def test_a_problem_is_raised(self):
         self.assertRaises(Problem.empty_job, written, [{}])
+        self.assertRaises(Unwritable, to_yaml, Matrix(axes={}, exclude=[], include=[]))
 
 
 if __name__ == "__main__":

@@ -17,6 +17,8 @@ fn main() -> u8 {
     is_as_usual("200 jobs with 40 random flags", drawn(200, 40, 2), 4s),
     is_as_usual("200 jobs with 100 random flags", drawn(200, 100, 2), 10s),
     is_as_usual("10,000 jobs with 8 random settings", drawn(10_000, 8, 5), 9s),
+    is_as_usual("16,000 upgrades", upgrades(8_000), 1s),
+    is_as_usual("8,000 jobs with a flag each", own_flags(8_000), 1s),
   ]
 
   if results.has(false) { 1 } else { 0 }
@@ -55,4 +57,23 @@ fn drawn(job_count: Int, setting_count: Int, value_count: Int) -> List<Settings>
   }
 
   jobs
+}
+
+// Each version is upgraded to each of the next two.
+fn upgrades(version_count: Int) -> List<Settings> {
+  var jobs = List<Settings>()
+  for version in 0..version_count {
+    for step in 1..=2 {
+      jobs.push(Map.of_pairs([("from", Value.int(version)), ("to", Value.int(version + step))]))
+    }
+  }
+
+  jobs
+}
+
+// Each job has a number, and a flag that no other job has.
+fn own_flags(job_count: Int) -> List<Settings> {
+  List.filled_by(job_count, i => {
+    Map.of_pairs([("number", Value.int(i)), ("flag{i}", Value.bool(true))])
+  })
 }

@@ -13,6 +13,10 @@ const max_combinations_per_job = 32.0
 // Each trial fits all of the jobs again, so jobs with very many settings don't get one for each.
 const max_axis_trials = 24
 
+// Dropping one rare value may make just one more rare, all along a chain of thousands. So after
+// this many rounds, each round takes a wider view of what's rare.
+const careful_rounds = 32
+
 // Makes one attempt, on the likeliest axes.
 pub fn quickly(catalog: Catalog, jobs: [JobId]) -> Draft {
   proved require catalog.has_jobs(jobs)
@@ -45,9 +49,10 @@ pub fn on_axes(
   proved require catalog.has_jobs(jobs)
   claim result.is_in(catalog), catalog.all_have(result.combined, names)
 
-  var combined = layout.combinable(catalog, jobs, names)
-  while values_to_drop(catalog, combined, names, keeps_rare) is some(dropped) {
+  var combined = layout.combinable(catalog, jobs, names), rounds = 0
+  while values_to_drop(catalog, combined, names, keeps_rare, rounds) is some(dropped) {
     invariant catalog.all_have(combined, names)
+    invariant 0 <= rounds <= Size.max_items() - combined.size
     decreases combined.size
 
     size_before = combined.size
@@ -55,6 +60,7 @@ pub fn on_axes(
 
     // This shows that the loop ends even to a check that proves no claims, as `stet add` is.
     if combined.size == size_before { never }
+    rounds += 1
   }
 
   var best = Draft { listed: jobs }
@@ -86,14 +92,15 @@ fn better_axes(catalog: Catalog, jobs: [JobId], first_axes: [NameId]) -> List<Na
   names
 }
 
-// Returns values that use the smallest share of their combinations, if their jobs had better be
-// listed. With `keeps_rare`, that's only if there are too many combinations in all. Each job has to
-// have every axis.
+// Returns values that use the smallest share of their combinations, or nearly so after many rounds,
+// if their jobs had better be listed. With `keeps_rare`, that's only if there are too many
+// combinations in all. Each job has to have every axis.
 fn values_to_drop(
   catalog: Catalog,
   jobs: [JobId],
   names: [NameId],
   keeps_rare: Bool,
+  rounds_done: Size,
 ) -> Set<SettingId>? {
   proved require catalog.all_have(jobs, names)
 
@@ -122,13 +129,14 @@ fn values_to_drop(
   // With hundreds of flags that are each set in one job, a round for each axis would be too slow.
   tied = varied.filter(other => other.size == counts.size and lowest(other) == uses)
   prove tied.size > 0 and tallies.has(tied[0]) and lowest(tied[0]) == uses
+  most_uses = i128(uses) + max(rounds_done - careful_rounds, 0)
   var rarest = Set<SettingId>()
   for done, other in tied.first_items(max(tied.size / 2, 1)) {
     invariant if done > 0 {
       any id, _ in tied[0] { rarest.has(id) }
     }
 
-    rarest.extend(with_count(other, uses))
+    rarest.extend(used_at_most(other, most_uses))
   }
 
   prove every id, _ in tied[0] {
@@ -138,12 +146,12 @@ fn values_to_drop(
   rarest
 }
 
-fn with_count(counts: Map<SettingId, Int>, wanted: Int) -> List<SettingId> {
+fn used_at_most(counts: Map<SettingId, Int>, most: i128) -> List<SettingId> {
   claim every id, count in counts {
-    if count == wanted { result.has(id) }
+    if count <= most { result.has(id) }
   }
 
-  counts.filter((_, count) => count == wanted).keys()
+  counts.filter((_, count) => count <= most).keys()
 }
 
 // Counts the jobs that have each of the name's values.

@@ -5,6 +5,11 @@ import ./draft { Draft }
 import ./extras
 import ./grid { Cell, Grid, Mark }
 
+// Each name costs a pass over all the combinations, however few jobs have it. So jobs are listed if
+// the average one has less than this share of the names, unless there are too few for it to matter.
+const least_share_of_names = 1.0 / 32.0
+const few_jobs = 256
+
 // Returns the jobs that can be combinations of these axes, if all the others are to be listed.
 //
 // A listed job only becomes a job of its own if no combination agrees with it on the axes. So a job
@@ -34,8 +39,11 @@ pub fn lay_out(catalog: Catalog, jobs: [JobId], axes: [NameId], combined: [JobId
   proved require catalog.has_jobs(jobs), catalog.all_have(combined, axes)
   claim result.is_in(catalog), catalog.all_have(result.combined, axes)
 
+  columns = catalog.columns(combined)
+  if have_too_many_names(columns, combined.size) { return Draft { listed: jobs } }
+
   var on_axes = List<Column>(), determined = List<Column>()
-  for column in catalog.columns(combined) {
+  for column in columns {
     invariant every each in on_axes {
       catalog.has_column(each) and (each.values.size == 1 or axes.has(each.name))
     }
@@ -64,6 +72,11 @@ pub fn lay_out(catalog: Catalog, jobs: [JobId], axes: [NameId], combined: [JobId
     combined,
     listed: jobs.filter(job => not is_combined.has(job)),
   }
+}
+
+fn have_too_many_names(columns: [Column], job_count: Size) -> Bool {
+  setting_count = columns.sum(column => F64(column.job_count))
+  job_count > few_jobs and setting_count / F64(job_count) < least_share_of_names * F64(columns.size)
 }
 
 fn exclusions(catalog: Catalog, grid: Grid, wanted_cells: [Cell]) -> List<Entry> {

@@ -68,3 +68,14 @@ test "a default can apply to only some combinations" {
 
   expect laid_out(matrix.expand(), 3) == matrix
 }
+
+// Returns numbered jobs, of which the first few each have a flag of their own.
+fn with_own_flags(job_count: Int, flag_count: Int) -> List<Settings> {
+  List.filled_by(job_count, i => job(if i < flag_count { "a={i} x{i}=true" } else { "a={i}" }))
+}
+
+test "jobs are listed only if there are many, and they have a great many names between them" {
+  expect laid_out(with_own_flags(256, 256), 1).axes.size == 1
+  expect laid_out(with_own_flags(1000, 20), 1).axes.size == 1
+  expect laid_out(with_own_flags(257, 257), 1).axes.is_empty()
+}

@@ -5,6 +5,11 @@ test "axes give every combination" {
     == jobs(["os=linux node=20", "os=linux node=22", "os=mac node=20", "os=mac node=22"])
 }
 
+test "a value that an axis repeats gives its combinations again" {
+  expect Matrix { axes: axes("a=1,2,1 b=1,1"), exclude: [job("a=2")] }.expand()
+    == List.filled(4, job("a=1 b=1"))
+}
+
 test "an exclusion needs to name only some of the axes" {
   matrix = Matrix { axes: axes("a=1,2 b=1,2 c=1,2"), exclude: jobs(["a=1", "b=2 c=2"]) }
   expect matrix.expand() == jobs(["a=2 b=1 c=1", "a=2 b=1 c=2", "a=2 b=2 c=1"])

@@ -4,6 +4,9 @@
 - **Whose matrices?** SPEC.md names no service. Its axes, exclusions and additions are those of GitHub Actions, so the package follows that service's published rules and writes YAML.
 - **What does the job limit count?** We count the jobs that a matrix finally gives, after its exclusions and additions. A service that limits the combinations before exclusions would need more splitting.
 - **What may a value be?** A text, a whole number or a Bool. Fractions, lists and nested settings aren't supported, and a version such as 3.10 has to be a text.
+- **Should jobs that GitHub would misread be refused?** Today they're written as they're given. A job with both `x` and `X` may lose one to a service that ignores case. A name that holds an expression may turn into an axis's name. A number beyond 2^53 is rounded by a reader that uses floats. The alternative is a `Problem` for each, which would also refuse callers whose service reads them correctly.
+- **Should one lookalike value keep a name off the axes of every matrix?** Today it does, so one stray job with `mode: Debug` splits a grid of `debug` and `release` in two. So does an expression among a name's values, even where nothing is excluded. Deciding for each matrix would be shorter, but the search would have to judge each one.
+- **Should another matrix cost more than its bytes?** Each needs a job definition of its own, which we don't count. So 250 upgrades, from each version to the next two, become 125 matrices.
 
 ## Rules that must always hold
 1. Every job that I asked for runs exactly once, with exactly my settings. If an exclusion removes one, an addition brings it back.
@@ -19,4 +22,5 @@
 - Texts are written as they're given. An expression such as `${{ x }}` is left for the service to evaluate. Two jobs that it makes alike both run.
 - Axes are in order of their names, by bytes. Their values are sorted too: Bools, then numbers, then texts.
 - A matrix's axes have at most 32 combinations for each job that it gives.
+- `expand` ignores an exclusion that names something other than an axis, and `to_yaml` writes it, though GitHub would refuse it. `plan` makes none.
 - An empty list of jobs gives no matrices, and an empty text.

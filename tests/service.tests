@@ -130,3 +130,13 @@ test "an exclusion of one value doesn't remove the job of an expression with tha
       and matrix.exclude.any(exclusion => exclusion.get("os") == Value.text("linux"))
   })
 }
+
+// Both are ß in lower case, though in upper case one stays ẞ and the other becomes SS.
+test "an exclusion of ẞ doesn't remove the jobs of ß" {
+  wanted = Matrix { axes: samples.axes("a=ẞ,ß,x b=1,2,3 c=p,q"), exclude: [samples.job("a=ẞ b=1")] }
+  expect not jobmatrix.plan(wanted.expand()).any(matrix => {
+    matrix.axes.get("a") is some(values)
+      and values.has(:text("ß"))
+      and matrix.exclude.any(exclusion => exclusion.get("a") == Value.text("ẞ"))
+  })
+}

@@ -1,3 +1,4 @@
+import unicode
 import ../model/samples { axes }
 
 test "ordinary names and values can be axes" {
@@ -33,4 +34,13 @@ test "a name with an expression can be an axis only if that's its one value" {
   expression = Value.text(each(`${{ inputs.os }}`, `ubuntu-${{ vars.version }}`))
   expect safe_axes(Map.of_pairs([("a", [expression].list())])).has("a")
   expect safe_axes(Map.of_pairs([("a", [expression, :int(1)].list())])).is_empty()
+}
+
+test "case is ignored in every character, whichever way a service does that" {
+  for code in 0..=0x1ffff {
+    text = "{Char.of(u32(code)) else continue}"
+    for recased in [unicode.upper(text), unicode.lower(text), unicode.fold_full(text)] {
+      if recased != text { expect without_case(recased) == without_case(text) }
+    }
+  }
 }

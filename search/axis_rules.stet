@@ -40,7 +40,8 @@ fn has_lookalikes(values: [Value]) -> Bool {
 
 fn is_expression(value: Value) -> Bool { value is :text(text) and text.contains(`${{`) }
 
-fn without_case(text: Str) -> Text { unicode.lower(unicode.upper(text)) }
+// Folding alone would keep ı apart from i, though both are I in upper case.
+fn without_case(text: Str) -> Text { unicode.fold_full(unicode.upper(text)) }
 
 // The number that a loose comparison would take a lower-case text for.
 fn as_number(text: Str) -> F64? {

@@ -42,3 +42,7 @@ test "a matrix with an empty part isn't written" {
   expect to_yaml(Matrix { axes: samples.axes("a=1"), exclude: [job("")] }) fails :empty_entry
   expect to_yaml(Matrix { include: [job("")] }) fails :empty_entry
 }
+
+test "a job that a service would misread is refused" {
+  expect write([job(each("cc=gcc CC=gcc-14", `${{x}}=1`, "seed=9007199254740993"))]) fails _
+}

@@ -7,6 +7,7 @@ must not panic
 must terminate
 
 import ./model/canonical
+import ./model/faults
 import ./model/listing
 import ./model/matrix
 import ./model/reading
@@ -39,7 +40,7 @@ Problem is Shown {
 
 // Returns the YAML for `plan(jobs, job_limit)`, with one document for each matrix.
 export fn write(jobs: [Settings], job_limit: Int = default_job_limit) -> Text fails Problem {
-  claim fails == (job_limit < 1 or jobs.any(job => job.is_empty()))
+  claim fails == (job_limit < 1 or any job in jobs { faults.is_faulty(job) })
 
   // The text reads back as plan's matrices, so what's claimed of those is true of the text.
   claim if succeeds { reading.says(result, plan(jobs, job_limit)) }
@@ -51,7 +52,7 @@ export fn write(jobs: [Settings], job_limit: Int = default_job_limit) -> Text fa
 // Returns matrices that together give each of the jobs once, and no others. None of them gives more
 // than `job_limit` jobs.
 export fn plan(jobs: [Settings], job_limit: Int = default_job_limit) -> List<Matrix> fails Problem {
-  claim fails == (job_limit < 1 or jobs.any(job => job.is_empty()))
+  claim fails == (job_limit < 1 or any job in jobs { faults.is_faulty(job) })
   claim if succeeds {
     every one in result {
       if one.expand() returns given { 1 <= given.size <= job_limit }

@@ -4,7 +4,6 @@
 - **Whose matrices?** SPEC.md names no service. Its axes, exclusions and additions are those of GitHub Actions, so the package follows that service's published rules and writes YAML.
 - **What does the job limit count?** We count the jobs that a matrix finally gives, after its exclusions and additions. A service that limits the combinations before exclusions would need more splitting.
 - **What may a value be?** A text, a whole number or a Bool. Fractions, lists and nested settings aren't supported, and a version such as 3.10 has to be a text.
-- **Should jobs that GitHub would misread be refused?** Today they're written as they're given. A job with both `x` and `X` may lose one to a service that ignores case. A name that holds an expression may turn into an axis's name. A number beyond 2^53 is rounded by a reader that uses floats. The alternative is a `Problem` for each, which would also refuse callers whose service reads them correctly.
 - **Should one lookalike value keep a name off the axes of every matrix?** Today it does, so one stray job with `mode: Debug` splits a grid of `debug` and `release` in two. So does an expression among a name's values, even where nothing is excluded. Deciding for each matrix would be shorter, but the search would have to judge each one.
 - **Should another matrix cost more than its bytes?** Each needs a job definition of its own, which we don't count. So 250 upgrades, from each version to the next two, become 125 matrices.
 
@@ -15,6 +14,7 @@
 4. The order of my jobs, and of the settings in each, doesn't change the text.
 5. A YAML reader gets back my names and values, each with its type.
 6. The text is never longer than a plain list of my jobs would be.
+7. My list is refused exactly when the limit or one of its jobs has a fault that README.md lists.
 
 ## Other rules
 - "Shorter" means fewer bytes of text. A split that saves only a few bytes is still made.

@@ -18,29 +18,16 @@ import ./search/search
 pub type Value = matrix.Value
 pub type Settings = matrix.Settings
 pub type Matrix = matrix.Matrix
+pub type Problem = faults.Problem
 pub type Unwritable = yaml.Unwritable
 
 // The most jobs that GitHub Actions runs from one matrix.
 pub const default_job_limit = 256
 
-pub type Problem =
-  // The job at this index has no settings, and no matrix can stand for such a job.
-  | empty_job(Int)
-  // The job limit is less than 1.
-  | limit_too_low(Int)
-
-Problem is Shown {
-  fn text(self) -> Text {
-    match self {
-      :empty_job(index) => "the job at index {index} has no settings"
-      :limit_too_low(limit) => "the job limit is {limit}, but has to be at least 1"
-    }
-  }
-}
-
 // Returns the YAML for `plan(jobs, job_limit)`, with one document for each matrix.
 export fn write(jobs: [Settings], job_limit: Int = default_job_limit) -> Text fails Problem {
   claim fails == (job_limit < 1 or any job in jobs { faults.is_faulty(job) })
+  claim if fails problem { faults.is_first_problem(problem, jobs, job_limit) }
 
   // The text reads back as plan's matrices, so what's claimed of those is true of the text.
   claim if succeeds { reading.says(result, plan(jobs, job_limit)) }
@@ -53,6 +40,7 @@ export fn write(jobs: [Settings], job_limit: Int = default_job_limit) -> Text fa
 // than `job_limit` jobs.
 export fn plan(jobs: [Settings], job_limit: Int = default_job_limit) -> List<Matrix> fails Problem {
   claim fails == (job_limit < 1 or any job in jobs { faults.is_faulty(job) })
+  claim if fails problem { faults.is_first_problem(problem, jobs, job_limit) }
   claim if succeeds {
     every one in result {
       if one.expand() returns given { 1 <= given.size <= job_limit }
@@ -87,8 +75,7 @@ export fn plan(jobs: [Settings], job_limit: Int = default_job_limit) -> List<Mat
       ).size
   }
 
-  if job_limit < 1 { fail :limit_too_low(job_limit) }
-  if jobs.find_where(job => job.is_empty()) is some(index) { fail :empty_job(index) }
+  if faults.first_problem(jobs, job_limit) is some(problem) { fail problem }
 
   forms = canonical.distinct_jobs(jobs)
   wanted = canonical.to_jobs(forms)

@@ -43,6 +43,42 @@ test "a matrix with an empty part isn't written" {
   expect to_yaml(Matrix { include: [job("")] }) fails :empty_entry
 }
 
-test "a job that a service would misread is refused" {
-  expect write([job(each("cc=gcc CC=gcc-14", `${{x}}=1`, "seed=9007199254740993"))]) fails _
+test "a job with two names that differ only in case is refused" {
+  wanted = jobs(["os=linux", each("cc=gcc CC=gcc-14", "σ=1 x=1 ς=1", "ß=1 ẞ=1"), ""])
+  expect write(wanted) fails :names_alike(1)
+  expect write(wanted, 0) fails :limit_too_low(0)
+  expect "{Problem.names_alike(1)}" == "the job at index 1 has two names that differ only in case"
+}
+
+test "two spellings of a name are accepted in different jobs" {
+  wanted = jobs(["OS=mac", "os=linux"])
+  expect expand(plan(wanted)) == wanted
+}
+
+test "a job with an expression in a name is refused" {
+  name = each(`${{ x }}`, `a${{`)
+  expect write([Map.of_pairs([("{name}", Value.int(9007199254740993))])]) fails :expression_in_name(
+    0
+  )
+  expect write([job(`${x}={{ {{=1`)]) succeeds
+  expect "{Problem.expression_in_name(0)}" == "the job at index 0 has an expression in a name"
+}
+
+test "a number beyond 2^53 is refused, unless it's given as a text" {
+  largest = jobs(["seed=9007199254740992", "seed=-9007199254740992"])
+  expect write(largest) == "matrix:\n  seed: [-9007199254740992, 9007199254740992]\n"
+
+  seed = each(9007199254740993, -9007199254740993, Int.min_value(), Int.max_value())
+  expect write(largest + [job("seed={seed}")]) fails :number_too_large(2)
+  expect write(largest + [Map.of_pairs([("seed", Value.text("{seed}"))])]) succeeds
+  expect "{Problem.number_too_large(2)}"
+    == "the job at index 2 has a number above 2^53 or below -2^53, so give it as a text"
+}
+
+test "the first faulty job is reported, whatever the order of its settings" {
+  expect plan(jobs(["a=9007199254740993", "", "a=1 A=1"])) fails :number_too_large(0)
+  expect plan(jobs(["a=1", "", "a=1 A=1"])) fails :empty_job(1)
+
+  line = each(`a=9007199254740993 ${{b}}=1 c=1 C=1`, `C=1 c=1 ${{b}}=1 a=9007199254740993`)
+  expect plan([job(line)]) fails :names_alike(0)
 }

@@ -1,30 +1,112 @@
-// The jobs that a service would misread, however they were written.
+// Why a list of jobs may be refused. A service would misread a faulty job however it was written.
 
-import unicode
-import ./matrix { Settings }
+import ./lookalikes
+import ./matrix { Settings, Value }
 
-// Whether no matrix can stand for the job.
+// A float holds every whole number from minus this to this.
+const max_exact_number = 1 << 53
+
+pub type Problem =
+  // The job at this index has no settings, and no matrix can stand for such a job.
+  | empty_job(Int)
+  // The job limit is less than 1.
+  | limit_too_low(Int)
+  // The job at this index has two names that differ only in case.
+  | names_alike(Int)
+  // One of the names of the job at this index contains "${{".
+  | expression_in_name(Int)
+  // The job at this index has a whole number above 2^53 or below -2^53.
+  | number_too_large(Int)
+
+pub Problem is Shown {
+  fn text(self) -> Text {
+    match self {
+      :empty_job(index) => "the job at index {index} has no settings"
+      :limit_too_low(limit) => "the job limit is {limit}, but has to be at least 1"
+      :names_alike(index) => "the job at index {index} has two names that differ only in case"
+      :expression_in_name(index) => "the job at index {index} has an expression in a name"
+      :number_too_large(index) =>
+        "the job at index {index} has a number above 2^53 or below -2^53, so give it as a text"
+    }
+  }
+}
+
+pub fn first_problem(jobs: [Settings], job_limit: Int) -> Problem? {
+  claim (result is not none) == (job_limit < 1 or any job in jobs { is_faulty(job) })
+  claim if result is some(problem) { is_first_problem(problem, jobs, job_limit) }
+
+  if job_limit < 1 { return :limit_too_low(job_limit) }
+
+  // It's slow to compare the names of each job, and few lists have a name in two spellings at all.
+  has_two_spellings = lookalikes.has_two_spellings(jobs)
+  for index, job in jobs {
+    invariant every i in 0..index { not is_faulty(jobs[i]) }
+
+    if job.is_empty() { return :empty_job(index) }
+    if has_two_spellings and lookalikes.has_two_spellings([job]) { return :names_alike(index) }
+    if job.any((name, _) => lookalikes.has_expression(name)) { return :expression_in_name(index) }
+    if job.any((_, value) => is_too_large(value)) { return :number_too_large(index) }
+  }
+
+  none
+}
+
+fn is_too_large(value: Value) -> Bool {
+  value is :int(number) and not (-max_exact_number <= number <= max_exact_number)
+}
+
+// ## The rules, for the claims
+
+// The limit comes first, and then the first faulty job, with the first of its faults.
+pub spec fn is_first_problem(problem: Problem, jobs: [Settings], job_limit: Int) -> Bool {
+  if job_limit < 1 { return problem == :limit_too_low(job_limit) }
+
+  match problem {
+    :limit_too_low(_) => false
+    :empty_job(i) => is_first_faulty(jobs, i) and jobs[i].is_empty()
+    :names_alike(i) => is_first_faulty(jobs, i) and has_names_alike(jobs[i])
+    :expression_in_name(i) =>
+      is_first_faulty(jobs, i) and has_expression_in_name(jobs[i]) and not has_names_alike(jobs[i])
+    :number_too_large(i) => is_first_faulty(jobs, i)
+      and has_large_number(jobs[i])
+      and not (has_names_alike(jobs[i]) or has_expression_in_name(jobs[i]))
+  }
+}
+
 pub spec fn is_faulty(job: Settings) -> Bool {
   job.is_empty() or has_names_alike(job) or has_expression_in_name(job) or has_large_number(job)
 }
 
 // A service that ignores case would keep only one of the two.
-pub spec fn has_names_alike(job: Settings) -> Bool {
+spec fn has_names_alike(job: Settings) -> Bool {
   any a, _ in job {
-    any b, _ in job {
-      a != b and unicode.fold_full(unicode.upper(a)) == unicode.fold_full(unicode.upper(b))
-    }
+    any b, _ in job { lookalikes.differ_only_in_case(a, b) }
   }
 }
 
 // The name could turn into any other.
-pub spec fn has_expression_in_name(job: Settings) -> Bool {
+spec fn has_expression_in_name(job: Settings) -> Bool {
   any name, _ in job { name.contains(`${{`) }
 }
 
 // A service that reads numbers as floats could round it.
-pub spec fn has_large_number(job: Settings) -> Bool {
+spec fn has_large_number(job: Settings) -> Bool {
   any _, value in job {
     value is :int(number) and (number > 1 << 53 or number < -(1 << 53))
   }
+}
+
+// Whether the job at this index is faulty, and none before it is.
+spec fn is_first_faulty(jobs: [Settings], index: Int) -> Bool {
+  0 <= index < jobs.size
+    and is_faulty(jobs[index])
+    and every i in 0..index { not is_faulty(jobs[i]) }
+}
+
+// Reordering a job's settings can't make it faulty.
+pub proof fn order_is_no_fault(reordered: Settings, jobs: [Settings]) {
+  require jobs.has(reordered), every job in jobs { not is_faulty(job) }
+  claim not is_faulty(reordered)
+
+  if jobs.find(reordered) is some(i) { prove jobs[i] == reordered and not is_faulty(jobs[i]) }
 }

@@ -1,6 +1,7 @@
 // Tries the rules in NOTES.md on generated lists of jobs.
 import jobmatrix { Matrix, Settings, Value }
 import random
+import unicode
 import ../model/canonical
 import ../model/samples { chains }
 import ../model/verify
@@ -22,7 +23,15 @@ test "the rules hold for scattered jobs" (
 }
 
 test "the rules hold for any names and values" (jobs: List<Settings>, limit: Limit, seed: u64) {
-  expect_rules(jobs.filter(job => not job.is_empty()), limit, seed)
+  for job in jobs.filter(job => is_faulty(job)) { expect jobmatrix.plan([job], limit) fails _ }
+  expect_rules(jobs.filter(job => not is_faulty(job)), limit, seed)
+}
+
+fn is_faulty(job: Settings) -> Bool {
+  job.is_empty()
+    or Set.of(job.keys().map(name => unicode.upper(unicode.lower(name)))).size < job.size
+    or job.any((name, _) => name.contains(`${{`))
+    or job.any((_, value) => value is :int(number) and i128(number).abs() > 9_007_199_254_740_992)
 }
 
 test "the rules hold for the jobs of hand-written matrices" (limit: Limit, seed: u64) {

@@ -32,7 +32,10 @@ fn random_jobs(seed: u64, choices: [Value] = lookalikes.flatten()) -> List<Setti
 
   var jobs = List<Settings>()
   for job in matrix.expand() {
-    if rng.below(8) > 0 { jobs.push(job) }
+    // A job with both spellings would be refused, so it keeps one.
+    var kept = copy job
+    if job.has("a") and job.has("A") { _ = kept.swap_remove(["a", "A"][rng.below(2)]) }
+    if rng.below(8) > 0 { jobs.push_unique(kept) }
   }
 
   jobs

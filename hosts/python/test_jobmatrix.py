@@ -87,8 +87,9 @@ class WriterTest(unittest.TestCase):
         ]
         for text in texts:
             with self.subTest(text=text):
-                self.check(product(**{text: [text, "other"], "z": [1, 2]}))
-                self.check([{text: text}, {"p": 1}, {"q": 1}, {"r": 1}])
+                name = text.replace("${{", "{{")  # A name with an expression is refused.
+                self.check(product(**{name: [text, "other"], "z": [1, 2]}))
+                self.check([{name: text}, {"p": 1}, {"q": 1}, {"r": 1}])
 
     def test_random_jobs_with_lookalike_values(self):
         rng = random.Random(1)
@@ -116,6 +117,9 @@ class WriterTest(unittest.TestCase):
 
     def test_a_problem_is_raised(self):
         self.assertRaises(Problem.empty_job, written, [{}])
+        self.assertRaises(Problem.names_alike, written, [{"cc": "gcc", "CC": "gcc-14"}])
+        self.assertRaises(Problem.expression_in_name, written, [{"${{ a }}": 1}])
+        self.assertRaises(Problem.number_too_large, written, [{"seed": 2**53 + 1}])
         self.assertRaises(Unwritable, to_yaml, Matrix(axes={}, exclude=[], include=[]))
 
 

@@ -45,3 +45,9 @@ test "the check allows 32 combinations for each job, and no more" (is_over: Bool
 
   expect is_exact([sparse], [job("a=0")], 9) != is_over
 }
+
+// In upper case, the exclusion removes the two jobs with ς and 1 as well.
+test "the check refuses an exclusion that a service could match with another value" {
+  misread = Matrix { axes: axes("a=σ,ς,x b=1,2,3 c=p,q"), exclude: [job("a=σ b=1")] }
+  expect not is_exact([misread], misread.expand(), 256)
+}

@@ -9,6 +9,7 @@ must terminate
 import ./model/canonical
 import ./model/faults
 import ./model/listing
+import ./model/lookalikes
 import ./model/matrix
 import ./model/reading
 import ./model/verify
@@ -65,6 +66,11 @@ export fn plan(jobs: [Settings], job_limit: Int = default_job_limit) -> List<Mat
 
   claim if succeeds {
     every one in result { yaml.is_writable(one) }
+  }
+
+  // A service that compares loosely matches nothing that an exact one wouldn't.
+  claim if succeeds {
+    every one in result { lookalikes.is_unmistakable(one) }
   }
 
   // Their text is never longer than a plain list of the distinct jobs.

@@ -15,6 +15,7 @@
 5. A YAML reader gets back my names and values, each with its type.
 6. The text is never longer than a plain list of my jobs would be.
 7. My list is refused exactly when the limit or one of its jobs has a fault that README.md lists.
+8. A service that ignores case and type, and evaluates expressions, runs each of my jobs exactly once and no others, whatever the expressions turn out to be.
 
 ## Other rules
 - "Shorter" means fewer bytes of text. A split that saves only a few bytes is still made.

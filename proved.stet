@@ -1,8 +1,10 @@
-// Rules that compare two calls. This file is only here for its proofs.
+// Rules that follow from the claims in jobmatrix.stet. This file is only here for its proofs.
 
-import ./jobmatrix { Settings, write }
+import unicode
+import ./jobmatrix { Matrix, Settings, Value, plan, write }
 import ./model/canonical
 import ./model/faults
+import ./model/lookalikes
 
 // The text depends only on which jobs are wanted. Two jobs are equal whatever the order of their
 // settings, so this covers that order too.
@@ -26,5 +28,49 @@ pub proof fn order_and_repeats_are_ignored(a: [Settings], b: [Settings], job_lim
 
   if canonical.distinct_jobs(a) returns forms_a and canonical.distinct_jobs(b) returns forms_b {
     canonical.order_is_lost(forms_a, a, forms_b, b)
+  }
+}
+
+// Take a service that compares in upper case, and whose expressions may turn out to be anything.
+// Whenever it finds an entry's setting on an axis, it has found that very name and value. So it
+// excludes no other jobs, and adds settings to no others. This is worded without the rule in
+// model/lookalikes.stet, so that it doesn't share a mistake there.
+pub proof fn no_entry_hits_another_job(jobs: [Settings], job_limit: Int) {
+  claim if plan(jobs, job_limit) returns matrices {
+    every one in matrices { matches_exactly(one) }
+  }
+
+  if plan(jobs, job_limit) returns matrices {
+    prove every one in matrices { matches_exactly(one) } by { the_rule_is_enough(one) }
+  }
+}
+
+proof fn the_rule_is_enough(one: Matrix) {
+  require lookalikes.is_unmistakable(one)
+  claim matches_exactly(one)
+}
+
+spec fn matches_exactly(one: Matrix) -> Bool {
+  (every entry in one.exclude { is_found_exactly(entry, one) })
+    and every entry in one.include { is_found_exactly(entry, one) }
+}
+
+spec fn is_found_exactly(entry: Settings, one: Matrix) -> Bool {
+  every name, value in entry {
+    every axis, values in one.axes {
+      if unicode.upper(name) == unicode.upper(axis) {
+        name == axis and every other in values { value == other or are_told_apart(value, other) }
+      }
+    }
+  }
+}
+
+spec fn are_told_apart(a: Value, b: Value) -> Bool {
+  match (a, b) {
+    (:text(x), :text(y)) =>
+      unicode.upper(x) != unicode.upper(y) and not x.contains(`${{`) and not y.contains(`${{`)
+    (:text(text), _) | (_, :text(text)) => not text.contains(`${{`)
+    (:bool(flag), :int(number)) | (:int(number), :bool(flag)) => number != Int(flag)
+    else => true
   }
 }

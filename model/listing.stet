@@ -1,6 +1,7 @@
 // The plain way to write jobs, with no axes. It's proved right, so it can stand in for an answer of
 // the search that's wrong or longer.
 
+import ./lookalikes
 import ./matrix { Matrix, Settings, combinations, expand_all, has_no_repeats }
 import ./verify
 import ./yaml
@@ -21,7 +22,10 @@ pub fn choose(take proposed: List<Matrix>, wanted: [Settings], job_limit: Int) -
     }
   }
 
-  claim every matrix in result { yaml.is_writable(matrix) }
+  claim every matrix in result {
+    yaml.is_writable(matrix) and lookalikes.is_unmistakable(matrix)
+  }
+
   claim if expand_all(result) returns found { verify.is_each_once(found, wanted) }
   claim yaml.documents(result).size <= yaml.documents(plain_list(wanted, job_limit)).size
 

@@ -20,3 +20,8 @@ test "a longer proposal gives way to a plain list" {
   proposed = ["a=1", "a=2", "a=3"].map(line => Matrix { include: [job(line)] })
   expect chosen(proposed) == plain()
 }
+
+test "a proposal that a service could misread gives way to a plain list" {
+  misread = Matrix { axes: axes("a=x,X,y b=1,2,3"), exclude: [job("a=x b=1")] }
+  expect choose([misread], misread.expand(), 256) == [Matrix { include: misread.expand() }]
+}

@@ -8,23 +8,42 @@
 import unicode
 import ./matrix { Matrix, Settings, Value }
 
+// ## The rule
+
 // Whether a service can't match any name or value of the matrix with another. Lookalikes may share
 // an axis, so long as no entry names one of them.
 pub spec fn is_unmistakable(matrix: Matrix) -> Bool {
-  every axis, values in matrix.axes {
-    not differ_only_in_case(axis, "exclude")
-      and not differ_only_in_case(axis, "include")
-      and (every name, _ in matrix.axes { not differ_only_in_case(axis, name) })
-      and (every entry in matrix.exclude { is_clear_of(entry, axis, values) })
-      and every entry in matrix.include { is_clear_of(entry, axis, values) }
+  has_clear_names(matrix)
+    and has_clear_values(matrix.axes, matrix.exclude)
+    and has_clear_values(matrix.axes, matrix.include)
+}
+
+// No axis's name appears in another case, not even as the title of a section.
+spec fn has_clear_names(matrix: Matrix) -> Bool {
+  every axis, _ in matrix.axes {
+    every name: Text {
+      if appears_in(matrix, name) { not differ_only_in_case(axis, name) }
+    }
   }
 }
 
-spec fn is_clear_of(entry: Settings, axis: Str, values: [Value]) -> Bool {
-  (every name, _ in entry { not differ_only_in_case(axis, name) })
-    and if entry.get(axis) is some(named) {
-      every value in values { not are_lookalikes(named, value) }
+spec fn appears_in(matrix: Matrix, name: Str) -> Bool {
+  name == "exclude"
+    or name == "include"
+    or matrix.axes.has(name)
+    or (any entry in matrix.exclude { entry.has(name) })
+    or any entry in matrix.include { entry.has(name) }
+}
+
+// No entry gives an axis's name a lookalike of one of that axis's values.
+spec fn has_clear_values(axes: Map<Text, List<Value>>, entries: [Settings]) -> Bool {
+  every axis, values in axes {
+    every entry in entries {
+      if entry.get(axis) is some(named) {
+        every value in values { not are_lookalikes(named, value) }
+      }
     }
+  }
 }
 
 pub spec fn are_lookalikes(a: Value, b: Value) -> Bool {
@@ -59,6 +78,80 @@ fn parse_number(digits: Str) -> F64? {
   if digits.strip_prefix("0x") is some(hex) { return F64(try hex.parse_digits(16)) }
   if digits.strip_prefix("0o") is some(octal) { return F64(try octal.parse_digits(8)) }
   digits.to_float()
+}
+
+// ## The checks
+
+pub fn could_be_misread(matrix: Matrix) -> Bool {
+  claim result == not is_unmistakable(matrix)
+
+  respells_an_axis(matrix)
+    or names_a_lookalike(matrix.axes, matrix.exclude)
+    or names_a_lookalike(matrix.axes, matrix.include)
+}
+
+fn respells_an_axis(matrix: Matrix) -> Bool {
+  claim result == not has_clear_names(matrix)
+
+  axis_by_key = Map.of(matrix.axes.keys(), axis => (caseless(axis), axis))
+  all_names(matrix).any(name => axis_by_key.get(caseless(name)) is some(axis) and axis != name)
+}
+
+fn all_names(matrix: Matrix) -> Set<Text> {
+  claim every name: Text { result.has(name) == appears_in(matrix, name) }
+
+  var names = names_in(matrix.exclude).union(names_in(matrix.include))
+  names.extend(matrix.axes.keys() + ["exclude", "include"])
+  names
+}
+
+fn names_a_lookalike(axes: Map<Text, List<Value>>, entries: [Settings]) -> Bool {
+  claim result == not has_clear_values(axes, entries)
+
+  axes.any((axis, values) => has_lookalike(values_in(entries, axis), values))
+}
+
+// Comparing each pair takes no longer than expanding the matrix does.
+fn has_lookalike(named: Set<Value>, values: [Value]) -> Bool {
+  claim result == any a in named {
+    any b in values { are_lookalikes(a, b) }
+  }
+
+  if named.is_empty() { return false }
+
+  on_axis = values.map(value => Reading(value))
+  named.keys().map(value => Reading(value)).any(a => on_axis.any(b => a.looks_like(b)))
+}
+
+// What a service could make of a value, worked out once so that it's quick to compare.
+data Reading { value: Value, is_expression: Bool, text: Text?, number: F64? }
+
+fn Reading.new(value: Value) -> Reading {
+  text = if value is :text(given) { caseless(given) } else { none }
+  Reading { value, is_expression: is_expression(value), text, number: as_number(value) }
+}
+
+fn Reading.looks_like(self, other: Reading) -> Bool {
+  is_loosely_equal = if @text is some(text) and other.text is some(other_text) {
+    text == other_text
+  } else {
+    @number is some(number) and other.number == number
+  }
+
+  (is_loosely_equal or @is_expression or other.is_expression) and @value != other.value
+}
+
+fn values_in(entries: [Settings], name: Str) -> Set<Value> {
+  claim every value: Value {
+    result.has(value) == any entry in entries { entry.get(name) == value }
+  }
+
+  var values = Set<Value>()
+  for entry in entries {
+    if entry.get(name) is some(value) { values.add(value) }
+  }
+
+  values
 }
 
 // Whether two of the jobs' names differ only in case.

@@ -1,6 +1,7 @@
 // The check that the search's answer has to pass before a caller gets it.
 
 import ./canonical { Job, describes, describes_all }
+import ./lookalikes
 import ./matrix { Matrix, Settings, combinations, expand_all, has_no_repeats }
 import ./yaml
 
@@ -15,7 +16,9 @@ pub fn is_exact(matrices: [Matrix], wanted: [Settings], job_limit: Int) -> Bool 
   }
 
   claim if result {
-    every matrix in matrices { yaml.is_writable(matrix) }
+    every matrix in matrices {
+      yaml.is_writable(matrix) and lookalikes.is_unmistakable(matrix)
+    }
   }
 
   claim if result { is_each_once(expand_all(matrices), wanted) }
@@ -24,10 +27,12 @@ pub fn is_exact(matrices: [Matrix], wanted: [Settings], job_limit: Int) -> Bool 
     and has_each_once(expand_all(matrices), wanted)
 }
 
-// Whether a matrix can be written as text, gives from 1 to `job_limit` jobs, and isn't too sparse.
+// Whether a matrix can be written as text, can't be misread, gives from 1 to `job_limit` jobs, and
+// isn't too sparse.
 fn is_allowed(matrix: Matrix, job_limit: Int) -> Bool {
   job_count = matrix.expand().size
   yaml.why_unwritable(matrix) is none
+    and not lookalikes.could_be_misread(matrix)
     and 1 <= job_count <= job_limit
     and combinations(matrix.axes).size <= 32 * job_count
 }

@@ -1,5 +1,6 @@
-// Short ways to write jobs and matrices in tests.
-import ./matrix { Settings, Value }
+// Short ways to write jobs and matrices in tests, and to see them as a service would.
+import unicode
+import ./matrix { Matrix, Settings, Value }
 
 // Reads settings such as "os=linux node=20 lint=true".
 pub fn job(line: Str) -> Settings {
@@ -44,4 +45,25 @@ pub fn chains(lengths: [Int]) -> List<Settings> {
 fn value(word: Str) -> Value {
   if word.to_int() is some(number) { return :int(number) }
   if word == "true" or word == "false" { :bool(word == "true") } else { :text(word) }
+}
+
+// Returns the jobs of a service that sees each value in this way.
+pub fn as_run(matrices: [Matrix], see: fn(Value) -> Value) -> List<Settings> {
+  matrices.flat_map(one => {
+    var seen = Matrix {
+      exclude: all_as_seen(one.exclude, see),
+      include: all_as_seen(one.include, see),
+    }
+
+    for name, values in one.axes { seen.axes[name] = values.map(see) }
+    seen.expand()
+  })
+}
+
+pub fn all_as_seen(entries: [Settings], see: fn(Value) -> Value) -> List<Settings> {
+  entries.map(entry => Map.of(entry.entry_list(), each => (each.key, see(each.value))))
+}
+
+pub fn in_upper_case(value: Value) -> Value {
+  if value is :text(text) { :text(unicode.upper(text)) } else { value }
 }

@@ -1,7 +1,6 @@
 // Tries what a service asks of a matrix beyond the jobs that it gives, and the order of its axes.
 import jobmatrix { Matrix, Settings, Value }
 import random
-import unicode
 import ../model/canonical
 import ../model/samples
 import ../model/verify
@@ -67,27 +66,15 @@ fn as_seen(value: Value, results: [Row]) -> Value {
   lookalikes[row][0]
 }
 
-fn all_as_seen(entries: [Settings], see: fn(Value) -> Value) -> List<Settings> {
-  entries.map(entry => Map.of(entry.entry_list(), each => (each.key, see(each.value))))
-}
-
 // Expects a service that sees each value in this way to run the jobs.
 fn expect_runs(jobs: [Settings], see: fn(Value) -> Value) {
   // `plan` would hide a slip in the search behind a plain list.
   expect verify.is_exact(search.propose(canonical.distinct_jobs(jobs), 256), jobs, 256)
 
-  run = jobmatrix.plan(jobs).flat_map(matrix => {
-    var seen = Matrix {
-      exclude: all_as_seen(matrix.exclude, see),
-      include: all_as_seen(matrix.include, see),
-    }
-
-    for name, values in matrix.axes { seen.axes[name] = values.map(see) }
-    seen.expand()
-  })
+  run = samples.as_run(jobmatrix.plan(jobs), see)
 
   // Jobs that the service can't tell apart still run once each.
-  wanted = all_as_seen(jobs, see)
+  wanted = samples.all_as_seen(jobs, see)
   expect run.size == wanted.size
   expect wanted.all(job => run.count(other => other == job) == wanted.count(other => other == job))
 }
@@ -155,12 +142,8 @@ test "an exclusion of ẞ doesn't remove the jobs of ß" {
   })
 }
 
-fn in_upper_case(value: Value) -> Value {
-  if value is :text(text) { :text(unicode.upper(text)) } else { value }
-}
-
 test "a service that compares in upper case tells the jobs of σ from those of ς" {
   wanted = Matrix { axes: samples.axes("a=σ,ς,x b=1,2,3 c=p,q"), exclude: [samples.job("a=σ b=1")] }
   expect wanted.expand().size == 16
-  expect_runs(wanted.expand(), value => in_upper_case(value))
+  expect_runs(wanted.expand(), value => samples.in_upper_case(value))
 }

@@ -1,0 +1,70 @@
+// Lookalikes should lengthen the text only where an entry would have to name one.
+import jobmatrix { Matrix, Settings, Value }
+import ../model/samples { axes, job, jobs }
+
+const big_runner = `${{ vars.BIG_RUNNER }}`
+
+const runners_text = """
+  matrix:
+    db: [pg, sqlite]
+    node: [20, 22, 24]
+    os: ["$\{\{ vars.BIG_RUNNER }}", macos-14, windows-2022]
+
+  """
+
+fn runners_without(exclusions: [Str]) -> List<Settings> {
+  var matrix = Matrix {
+    axes: axes("db=pg,sqlite node=20,22,24 os=macos-14,windows-2022"),
+    exclude: jobs(exclusions),
+  }
+
+  matrix.axes["os"].push(:text(big_runner))
+  matrix.expand()
+}
+
+test "an expression doesn't split a full grid" {
+  expect jobmatrix.write(runners_without([])) == runners_text
+}
+
+test "an expression stays on an axis that no exclusion names" {
+  text = jobmatrix.write(runners_without(["db=pg node=20"]))
+  expect text == runners_text + "  exclude:\n    - \{db: pg, node: 20}\n"
+  expect text.size == 141
+}
+
+test "an expression leaves an axis that an entry names" {
+  matrices = jobmatrix.plan(runners_without(["node=20 os=macos-14"]))
+  for matrix in matrices {
+    has_expression = matrix.axes.get("os") is some(values) and values.has(:text(big_runner))
+    expect not (has_expression and (matrix.exclude + matrix.include).any(entry => entry.has("os")))
+  }
+
+  run = samples.as_run(matrices, value => if value == :text(big_runner) {
+    :text("macos-14")
+  } else {
+    copy value
+  })
+
+  expect run.size == 16
+  expect run.count(each => each["os"] == :text("macos-14") and each["node"] == :int(20)) == 2
+}
+
+test "arm64 and ARM64 cost no more than a matrix for each system" {
+  wheels = [
+    "os=ubuntu arch=x86_64,i686,aarch64,s390x",
+    "os=macos arch=x86_64,arm64",
+    "os=windows arch=AMD64,x86,ARM64",
+  ].flat_map(line => Matrix { axes: axes("python=cp39,cp310,cp311,cp312,cp313 {line}") }.expand())
+  expect jobmatrix.write(wheels).size <= 303
+
+  run = samples.as_run(jobmatrix.plan(wheels), value => samples.in_upper_case(value))
+  wanted = samples.all_as_seen(wheels, value => samples.in_upper_case(value))
+  expect run.size == 45 and wanted.all(each => run.has(each))
+}
+
+test "a stray job with a lookalike doesn't split a grid" {
+  grid = Matrix { axes: axes("cc=clang,gcc mode=debug,release os=linux,macos") }
+  wanted = grid.expand() + [job("cc=msvc mode=Debug os=windows")]
+  expect jobmatrix.plan(wanted).any(matrix => matrix.axes.get("mode") == grid.axes.get("mode"))
+  expect jobmatrix.write(wanted).size <= 130
+}

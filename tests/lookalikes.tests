@@ -1,5 +1,6 @@
 // Lookalikes should lengthen the text only where an entry would have to name one.
 import jobmatrix { Matrix, Settings, Value }
+import random
 import ../model/samples { axes, job, jobs }
 
 const big_runner = `${{ vars.BIG_RUNNER }}`
@@ -67,4 +68,60 @@ test "a stray job with a lookalike doesn't split a grid" {
   wanted = grid.expand() + [job("cc=msvc mode=Debug os=windows")]
   expect jobmatrix.plan(wanted).any(matrix => matrix.axes.get("mode") == grid.axes.get("mode"))
   expect jobmatrix.write(wanted).size <= 130
+}
+
+const choices: List<Value> = [
+  :text("debug"),
+  :text("Debug"),
+  :text("DEBUG"),
+  :text("release"),
+  :text("1"),
+  :text(""),
+  :int(1),
+  :int(0),
+  :int(2),
+  :bool(true),
+  :bool(false),
+  :text(`${{ a }}`),
+  :text(`${{ b }}`),
+]
+
+fn random_grid(edit rng: random.Rng) -> Matrix {
+  var grid = Matrix {}
+  for name in ["a", "b", "c", "d"].first_items(1 + rng.below(4)) {
+    var values = copy choices
+    rng.shuffle(edit values)
+    grid.axes[name] = values.first_items(1 + rng.below(4))
+  }
+
+  grid
+}
+
+test "a full grid within the limit is one matrix of axes, whatever its values" (seed: u64) {
+  var rng = random.new(seed)
+  grid = random_grid(edit rng)
+  wanted = grid.expand()
+  expect jobmatrix.plan(wanted, each(wanted.size, 256)).size == 1
+  expect jobmatrix.write(wanted).size == jobmatrix.to_yaml(grid).size
+}
+
+test "entries that name only other axes don't split a grid either" (seed: u64) {
+  var rng = random.new(seed), grid = random_grid(edit rng)
+  grid.axes["x"] = [:int(1), :int(2), :int(3)]
+  grid.axes["y"] = [:int(1), :int(2)]
+  grid.exclude = [job("x=1 y=1")]
+  grid.include = [job("x=2 z=1")]
+  expect jobmatrix.write(grid.expand(), 2000).size <= jobmatrix.to_yaml(grid).size
+}
+
+test "a stray job costs no more than a matrix of its own, whatever it looks like" (seed: u64) {
+  var rng = random.new(seed), stray = Matrix {}
+  grid = random_grid(edit rng)
+  for name, _ in grid.axes {
+    spelling = if rng.below(4) == 0 { name.upper_ascii() } else { copy name }
+    stray.axes[spelling] = [choices[rng.below(choices.size)]]
+  }
+
+  apart = "{jobmatrix.to_yaml(grid)}---\n{jobmatrix.to_yaml(stray)}"
+  expect jobmatrix.write(grid.expand() + stray.expand()).size <= apart.size
 }

@@ -4,7 +4,6 @@
 - **Whose matrices?** SPEC.md names no service. Its axes, exclusions and additions are those of GitHub Actions, so the package follows that service's published rules and writes YAML.
 - **What does the job limit count?** We count the jobs that a matrix finally gives, after its exclusions and additions. A service that limits the combinations before exclusions would need more splitting.
 - **What may a value be?** A text, a whole number or a Bool. Fractions, lists and nested settings aren't supported, and a version such as 3.10 has to be a text.
-- **Should one lookalike value keep a name off the axes of every matrix?** Today it does, so one stray job with `mode: Debug` splits a grid of `debug` and `release` in two. So does an expression among a name's values, even where nothing is excluded. Deciding for each matrix would be shorter, but the search would have to judge each one.
 - **Should another matrix cost more than its bytes?** Each needs a job definition of its own, which we don't count. So 250 upgrades, from each version to the next two, become 125 matrices.
 
 ## Rules that must always hold
@@ -19,7 +18,9 @@
 
 ## Other rules
 - "Shorter" means fewer bytes of text. A split that saves only a few bytes is still made.
-- A name is never an axis if a service could misread it as one. That covers `include` and `exclude`, names that differ only in case, and a name with two values that GitHub could take for equal: `Debug` and `debug`, `1` and `"1"`, `1` and `true`, or an expression and anything else. Such settings are written in additions.
+- Two different values are lookalikes if GitHub could take them for equal: `Debug` and `debug`, `1` and `"1"`, `1` and `true`, or an expression and anything else. Case is ignored in every script, so `σ` looks like `ς`, and `ß` like `ss`.
+- Each matrix is judged by itself. No exclusion or addition gives an axis's name a lookalike of one of that axis's values, so lookalikes may share an axis that no entry names. They don't split a full grid that's within the limit.
+- An axis's name never appears in another case in the same matrix, and `include` and `exclude`, in any case, are never axes.
 - Texts are written as they're given. An expression such as `${{ x }}` is left for the service to evaluate. Two jobs that it makes alike both run.
 - Axes are in order of their names, by bytes. Their values are sorted too: Bools, then numbers, then texts.
 - A matrix's axes have at most 32 combinations for each job that it gives.

@@ -12,21 +12,24 @@ pub fn guess(catalog: Catalog, jobs: [JobId]) -> List<NameId> {
 }
 
 // Returns the names that could be axes for most of the jobs, with the least promising first. Those
-// are the ones that some jobs lack, then those with the most values, and then the longest.
+// are the ones with lookalikes, which entries may not name, then those that some jobs lack, then
+// those with the most values, and then the longest.
 pub fn candidates(catalog: Catalog, jobs: [JobId]) -> List<NameId> {
   proved require catalog.has_jobs(jobs)
 
+  barred = catalog.barred_names(jobs)
   var columns = catalog.columns(jobs)
-  columns.retain(column => catalog.can_be_axis(column) and 2 * column.job_count > jobs.size)
+  columns.retain(column => not barred.has(column.name) and 2 * column.job_count > jobs.size)
   ranks = columns.map(
     column => (
+      not catalog.could_confuse(column.values, column.values),
       column.job_count,
       -column.values.size,
       -catalog.axis_size(column.values),
       column.name,
     )
   )
-  ranks.sorted_by(rank => rank).map(((_, _, _, name)) => name)
+  ranks.sorted_by(rank => rank).map(((_, _, _, _, name)) => name)
 }
 
 // Goes through the given names in order, and drops each one that those still left determine. The

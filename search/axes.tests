@@ -21,3 +21,15 @@ test "a setting that's different in every job is no axis, if others determine it
 test "a setting that most jobs lack is no axis" {
   expect guessed(["a=1", "a=2", "a=2 lint=true"]) == ["a"]
 }
+
+test "the names of a matrix's sections can't be axes" {
+  expect guessed(["include=1 Exclude=1 version=1", "include=2 Exclude=2 version=2"]) == ["version"]
+}
+
+test "a name that the jobs spell in two ways can't be an axis" {
+  expect guessed(["os=1 node=1", "os=2 node=2", "OS=3 node=3"]) == ["node"]
+}
+
+test "of two settings that determine each other, the one without lookalikes is the axis" {
+  expect guessed([`os=linux r=${{x}}`, "os=windows r=w"]) == ["os"]
+}

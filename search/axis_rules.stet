@@ -1,55 +1,56 @@
-// Which names are safe to use as axes.
-//
-// A service matches exclusions and additions against the axes, and may compare loosely when it
-// does. GitHub Actions ignores case, and compares values of different types as numbers. So an
-// exclusion of "Debug" could remove "debug" too. It also evaluates expressions first, so one of
-// those could equal any value. Settings that aren't axes are never compared.
+// Finds the names and values that a service could confuse, so that the search can steer clear of
+// them. model/lookalikes.stet has the rule, and the check that catches a slip here.
 
 import unicode
+import ../model/lookalikes { as_number, is_expression }
 import ../model/matrix { Value }
 
-// Returns the names that can be axes, given every name with all of its distinct values.
-pub fn safe_axes(values_by_name: Map<Text, List<Value>>) -> Set<Text> {
-  var spellings = Map<Text, Int>()
-  for name, _ in values_by_name { spellings.increment(without_case(name)) }
+// Folding alone would keep ı apart from i, though both are I in upper case.
+pub fn without_case(text: Str) -> Text { unicode.fold_full(unicode.upper(text)) }
 
-  Set.of(values_by_name.filter_map((name, values) => {
-    folded = without_case(name)
-    is_section = folded == without_case("exclude") or folded == without_case("include")
-    if is_section or spellings[folded] > 1 or has_lookalikes(values) { none } else { copy name }
-  }))
-}
+// Takes a name without its case.
+pub fn is_section(folded: Str) -> Bool { folded == "exclude" or folded == "include" }
 
-fn has_lookalikes(values: [Value]) -> Bool {
-  if values.size > 1 and values.any(value => is_expression(value)) { return true }
+pub fn has_lookalikes(values: [Value]) -> Bool { values.size > 1 and could_confuse(values, values) }
 
-  var texts = Set<Text>(), numbers = Set<u64>()
-  for value in values {
-    is_new = match value {
-      :bool(flag) => numbers.add(number_key(F64(Int(flag))))
-      :int(number) => numbers.add(number_key(F64(number)))
-      :text(text) => texts.add(without_case(text))
-    }
-
-    if not is_new { return true }
+// Whether one of the named values is a lookalike of one on the axis. It files the axis's values by
+// what they could match, since the search can't afford to compare each pair.
+pub fn could_confuse(named: [Value], axis: [Value]) -> Bool {
+  var filed = Map<Clue, List<Value>>()
+  for value in axis {
+    for clue in clues(value) { filed.get_or_insert(clue, []).push(value) }
   }
 
-  // Two texts are compared as texts, so "3.1" and "3.10" can't be mistaken for each other.
-  texts.any(text => as_number(text) is some(number) and numbers.has(number_key(number)))
+  named.any(value => {
+    clues(value).any(clue => {
+      filed.get(clue.counterpart()) is some(found) and found.any(other => other != value)
+    })
+  })
 }
 
-fn is_expression(value: Value) -> Bool { value is :text(text) and text.contains(`${{`) }
+// Two different values are lookalikes if one has a clue and the other has its counterpart.
+type Clue = expression | any_value | text(Text) | number(u64) | reads_as(u64)
 
-// Folding alone would keep ı apart from i, though both are I in upper case.
-fn without_case(text: Str) -> Text { unicode.fold_full(unicode.upper(text)) }
+fn Clue.counterpart(self) -> Clue {
+  match self {
+    :expression => :any_value
+    :any_value => :expression
+    :text(folded) => :text(folded)
+    :number(key) => :reads_as(key)
+    :reads_as(key) => :number(key)
+  }
+}
 
-// The number that a loose comparison would take a lower-case text for.
-fn as_number(text: Str) -> F64? {
-  digits = unicode.trim(text)
-  if digits.is_empty() { return 0.0 }
-  if digits.strip_prefix("0x") is some(hex) { return F64(try hex.parse_digits(16)) }
-  if digits.strip_prefix("0o") is some(octal) { return F64(try octal.parse_digits(8)) }
-  digits.to_float()
+fn clues(value: Value) -> List<Clue> {
+  var found: List<Clue> = [:any_value]
+  if is_expression(value) { found.push(:expression) }
+  if value is :text(text) { found.push(:text(without_case(text))) }
+  if as_number(value) is some(number) {
+    found.push(:reads_as(number_key(number)))
+    if value is not :text(_) { found.push(:number(number_key(number))) }
+  }
+
+  found
 }
 
 // A float can't be a key, and its bits would tell 0 from -0.

@@ -1,19 +1,13 @@
 import unicode
+import ../model/matrix { Matrix }
 import ../model/samples { axes }
 
-test "ordinary names and values can be axes" {
-  expect safe_axes(axes("node=18,lts python=3.1,3.10 lint=true,false,2")).size == 3
+test "ordinary values aren't lookalikes" {
+  expect not axes("node=18,lts python=3.1,3.10 lint=true,false,2")
+    .any((_, values) => has_lookalikes(values))
 }
 
-test "the names of a matrix's sections can't be axes" {
-  expect safe_axes(axes("include=1 Exclude=1 os=1")).keys() == ["os"]
-}
-
-test "names that differ only in case can't be axes" {
-  expect safe_axes(axes("os=1 OS=2 node=1")).keys() == ["node"]
-}
-
-test "a name can't be an axis if two of its values look alike" {
+test "values that a service could take for equal are lookalikes" {
   values: List<Value> = each(
     [:text("Debug"), :text("debug")],
     [:text("É"), :text("é")],
@@ -27,13 +21,15 @@ test "a name can't be an axis if two of its values look alike" {
     [:int(1 << 53), :int((1 << 53) + 1)],
   )
 
-  expect safe_axes(Map.of_pairs([("a", values)])).is_empty()
+  expect has_lookalikes(values)
+  expect could_confuse(values[..1], values[1..]) and could_confuse(values[1..], values[..1])
+  expect not could_confuse(values[..1], values[..1])
 }
 
-test "a name with an expression can be an axis only if that's its one value" {
+test "an expression looks like every value but itself" {
   expression = Value.text(each(`${{ inputs.os }}`, `ubuntu-${{ vars.version }}`))
-  expect safe_axes(Map.of_pairs([("a", [expression].list())])).has("a")
-  expect safe_axes(Map.of_pairs([("a", [expression, :int(1)].list())])).is_empty()
+  expect not could_confuse([expression], [expression])
+  expect could_confuse([expression], [:int(1)]) and could_confuse([:int(1)], [expression])
 }
 
 test "case is ignored in every character, whichever way a service does that" {
@@ -43,4 +39,35 @@ test "case is ignored in every character, whichever way a service does that" {
       if recased != text { expect without_case(recased) == without_case(text) }
     }
   }
+}
+
+const awkward: List<Value> = [
+  :text("σ"),
+  :text("ς"),
+  :text("Σ"),
+  :text("1"),
+  :text("1.0"),
+  :text(""),
+  :text("true"),
+  :text(`${{ a }}`),
+  :int(0),
+  :int(1),
+  :int(2),
+  :bool(false),
+  :bool(true),
+]
+
+type Pick = Int where 0 <= it < awkward.size
+
+test "the search and the final check agree on what an entry can't name" (
+  named: Pick,
+  picks: [Pick; 3],
+) {
+  axis = Set.of(picks).map(i => copy awkward[i])
+  one = Matrix {
+    axes: Map.of_pairs([("a", axis)]),
+    exclude: [Map.of_pairs([("a", awkward[named])])],
+  }
+
+  expect could_confuse([awkward[named]], axis) == lookalikes.could_be_misread(one)
 }

@@ -2,6 +2,7 @@
 // numbers alone. Each kind is numbered in sorted order.
 
 import ../model/canonical { Job, Setting }
+import ../model/matrix { Value }
 import ../model/yaml
 import ./axis_rules
 
@@ -22,10 +23,26 @@ pub data Column { name: NameId, values: List<SettingId>, job_count: JobCount }
 // It's wide enough for any sum of a list of Ints, so it's simple to prove that it can't overflow.
 pub type JobCount = i128 where 0 <= it <= 1 << 112
 
-data Name { can_be_axis: Bool, axis_frame_size: TextSize }
+data Name {
+  // Names that differ only in case have the same number here.
+  spelling_group: Int,
+  // Whether any two of its values in the whole list are lookalikes. If not, no matrix has to look.
+  has_lookalikes: Bool,
+  axis_frame_size: TextSize,
+}
+
 data Item { setting: Setting, name: NameId, size_in_axis: TextSize, size_in_entry: TextSize }
 
-pub type Catalog { pub readonly jobs: List<Entry>, names: List<Name>, items: List<Item> }
+pub type Catalog {
+  pub readonly jobs: List<Entry>,
+  names: List<Name>,
+  items: List<Item>,
+  // The names that are "exclude" or "include", in any case.
+  section_names: Set<NameId>,
+  // Most lists have neither of these, and so take no time over them.
+  has_two_spellings: Bool,
+  pub readonly has_lookalike_values: Bool,
+}
   claim every job in @jobs {
     every id in job { 0 <= id < @items.size }
   }
@@ -34,10 +51,7 @@ pub type Catalog { pub readonly jobs: List<Entry>, names: List<Name>, items: Lis
 pub fn Catalog.new(jobs: [Job]) -> Catalog {
   settings = distinct_settings(jobs)
   by_name = settings.chunks_by(setting => copy setting.name)
-  safe_axes = axis_rules.safe_axes(Map.of(by_name, same_name => {
-    (same_name[0].name, same_name.map(setting => setting.value()))
-  }))
-
+  var spelling_groups = Map<Text, ()>(), section_names = Set<NameId>()
   var names = List<Name>(), items = List<Item>(), ids = Map<Setting, SettingId>()
   for done, same_name in by_name {
     invariant every _, id in ids { 0 <= id < items.size }
@@ -59,8 +73,11 @@ pub fn Catalog.new(jobs: [Job]) -> Catalog {
     }
 
     name = same_name[0].name
+    folded = axis_rules.without_case(name)
+    if axis_rules.is_section(folded) { section_names.add(names.size) }
     names.push(Name {
-      can_be_axis: safe_axes.has(name),
+      spelling_group: spelling_groups.position_or_insert(folded, ()),
+      has_lookalikes: axis_rules.has_lookalikes(same_name.map(setting => setting.value())),
       axis_frame_size: F64(yaml.axis_frame_size(name)),
     })
   }
@@ -70,7 +87,14 @@ pub fn Catalog.new(jobs: [Job]) -> Catalog {
     every setting in job { ids.has(setting) }
   }
 
-  Catalog { jobs: jobs.map(job => job.map(setting => ids[setting])), names, items }
+  Catalog {
+    jobs: jobs.map(job => job.map(setting => ids[setting])),
+    has_two_spellings: spelling_groups.size < names.size,
+    has_lookalike_values: names.any(name => name.has_lookalikes),
+    names,
+    items,
+    section_names,
+  }
 }
 
 fn distinct_settings(jobs: [Job]) -> List<Setting> {
@@ -135,10 +159,56 @@ pub fn Catalog.name_of(self, id: SettingId) -> NameId {
   @items[id].name
 }
 
-pub fn Catalog.can_be_axis(self, column: Column) -> Bool {
-  proved require @has_column(column)
+// Returns the names that can't be axes in a matrix of these jobs: those of its sections, and those
+// that the jobs spell in more than one way.
+pub fn Catalog.barred_names(self, jobs: [JobId]) -> Set<NameId> {
+  proved require @has_jobs(jobs)
 
-  @names[column.name].can_be_axis
+  var barred = copy @section_names
+  if not @has_two_spellings { return barred }
+
+  var spellings = Map<Int, List<NameId>>()
+  for column in @columns(jobs) {
+    spellings.get_or_insert(@names[column.name].spelling_group, []).push(column.name)
+  }
+
+  for _, group in spellings {
+    if group.size > 1 { barred.extend(group) }
+  }
+
+  barred
+}
+
+// Returns those settings of the jobs and the entries whose names have lookalikes, once each.
+pub fn Catalog.doubtful_settings(self, jobs: [JobId], entries: [Entry]) -> List<SettingId> {
+  proved require @has_jobs(jobs), @has_entries(entries)
+  claim @has_settings(result)
+
+  if not @has_lookalike_values { return [] }
+
+  settings = jobs.flat_map(job => @jobs[job]) + entries.flatten()
+  prove @has_settings(settings)
+  var doubtful = settings.filter(id => @names[@name_of(id)].has_lookalikes)
+  doubtful.sort()
+  doubtful.dedup()
+  doubtful
+}
+
+// Whether one of the settings gives the axis's name a lookalike of one of its values.
+pub fn Catalog.could_confuse(self, settings: [SettingId], axis: [SettingId]) -> Bool {
+  proved require @has_settings(settings), axis.size > 0, @has_settings(axis)
+
+  name = @name_of(axis[0])
+  if not @names[name].has_lookalikes { return false }
+
+  named = settings.filter(id => @name_of(id) == name)
+  not named.is_empty() and axis_rules.could_confuse(@values(named), @values(axis))
+}
+
+pub fn Catalog.values(self, ids: [SettingId]) -> List<Value> {
+  proved require @has_settings(ids)
+
+  ids.map(id => @setting(id).value())
 }
 
 // The job's setting with this name, if it has one.

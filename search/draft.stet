@@ -45,6 +45,16 @@ pub fn Draft.is_only_axes(self) -> Bool {
   @exclusions.is_empty() and @extras.is_empty() and @listed.is_empty()
 }
 
+// Whether an entry gives an axis's name a lookalike of one of that axis's values.
+pub fn Draft.names_a_lookalike(self, catalog: Catalog) -> Bool {
+  proved require @is_in(catalog)
+
+  if not catalog.has_lookalike_values { return false }
+
+  named = catalog.doubtful_settings(@listed, @exclusions + @extras)
+  @axes.any(values => catalog.could_confuse(named, values))
+}
+
 // Becomes the other draft if that's shorter, and returns whether it did.
 pub fn Draft.improve(edit self, catalog: Catalog, take other: Draft) -> ignorable Bool {
   proved require @is_in(catalog), other.is_in(catalog)
@@ -74,9 +84,7 @@ pub fn Draft.to_matrix(self, catalog: Catalog) -> Matrix {
 
   additions = @extras + @listed.map(job => catalog.jobs[job])
   Matrix {
-    axes: Map.of(@axes, values => {
-      (catalog.setting(values[0]).name, values.map(id => catalog.setting(id).value()))
-    }),
+    axes: Map.of(@axes, values => { (catalog.setting(values[0]).name, catalog.values(values)) }),
     exclude: @exclusions.map(entry => to_settings(catalog, entry)),
     include: additions.map(entry => to_settings(catalog, entry)),
   }

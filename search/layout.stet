@@ -35,6 +35,7 @@ pub fn combinable(catalog: Catalog, jobs: [JobId], axes: [NameId]) -> List<JobId
 
 // Returns a matrix in which the `combined` jobs are combinations, and the other jobs are listed.
 // They have to be some of those that `combinable` returns. A listed job's combination is excluded.
+// If a service could misread that matrix, all of the jobs are listed.
 pub fn lay_out(catalog: Catalog, jobs: [JobId], axes: [NameId], combined: [JobId]) -> Draft {
   proved require catalog.has_jobs(jobs), catalog.all_have(combined, axes)
   claim result.is_in(catalog), catalog.all_have(result.combined, axes)
@@ -42,6 +43,12 @@ pub fn lay_out(catalog: Catalog, jobs: [JobId], axes: [NameId], combined: [JobId
   columns = catalog.columns(combined)
   if have_too_many_names(columns, combined.size) { return Draft { listed: jobs } }
 
+  barred = catalog.barred_names(jobs)
+  if axes.any(name => barred.has(name)) { return Draft { listed: jobs } }
+
+  is_combined = Set.of(combined)
+  listed = jobs.filter(job => not is_combined.has(job))
+  in_listed = catalog.doubtful_settings(listed, [])
   var on_axes = List<Column>(), determined = List<Column>()
   for column in columns {
     invariant every each in on_axes {
@@ -50,7 +57,8 @@ pub fn lay_out(catalog: Catalog, jobs: [JobId], axes: [NameId], combined: [JobId
 
     // A setting that all of the combinations share reads best as an axis with one value.
     is_shared = column.values.size == 1 and column.job_count == combined.size
-    if axes.has(column.name) or (is_shared and catalog.can_be_axis(column)) {
+    is_safe = not barred.has(column.name) and not catalog.could_confuse(in_listed, column.values)
+    if axes.has(column.name) or (is_shared and is_safe) {
       on_axes.push(column)
     } else {
       determined.push(column)
@@ -64,14 +72,15 @@ pub fn lay_out(catalog: Catalog, jobs: [JobId], axes: [NameId], combined: [JobId
   names = varied.map(column => column.name)
   grid = Grid(varied.map(column => column.values)) else return Draft { listed: jobs }
   cells = combined.map(job => grid.cell(catalog.select(job, names)))
-  is_combined = Set.of(combined)
-  Draft {
+  draft = Draft {
     axes: on_axes.map(column => column.values),
     exclusions: exclusions(catalog, grid, cells),
     extras: extras.additions(catalog, grid, combined, cells, determined),
     combined,
-    listed: jobs.filter(job => not is_combined.has(job)),
+    listed,
   }
+
+  if draft.names_a_lookalike(catalog) { Draft { listed: jobs } } else { draft }
 }
 
 fn have_too_many_names(columns: [Column], job_count: Size) -> Bool {

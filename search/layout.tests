@@ -79,3 +79,28 @@ test "jobs are listed only if there are many, and they have a great many names b
   expect laid_out(with_own_flags(1000, 20), 1).axes.size == 1
   expect laid_out(with_own_flags(257, 257), 1).axes.is_empty()
 }
+
+test "a shared setting is an addition if a listed job has a lookalike of it" {
+  wanted = jobs(["a=1 x=on", "a=2 x=on", each("a=3 x=ON", "a=3 X=on")])
+  catalog = Catalog(canonical.distinct_jobs(wanted))
+  all = catalog.all_jobs()
+  combined = all.filter(
+    id => canonical.to_settings(catalog.jobs[id].map(each => catalog.setting(each))) != wanted[2]
+  )
+  a = catalog.columns(combined)[0].name
+  expect lay_out(catalog, all, [a], combined).to_matrix(catalog)
+    == Matrix { axes: axes("a=1,2"), include: [job("x=on"), wanted[2]] }
+}
+
+test "an entry may name a value whose axis has lookalikes, but not one of those" {
+  matrix = Matrix { axes: axes("a=X,x,y b=1,2"), exclude: [job("a=y b=1")] }
+  expect laid_out(matrix.expand(), 2) == matrix
+
+  misread = each(
+    Matrix { ..matrix, exclude: [job("a=x b=1")] },
+    Matrix { ..matrix, include: [job("a=x c=1")] },
+    Matrix { ..matrix, include: [job("a=Y b=1")] },
+  )
+
+  expect laid_out(misread.expand(), 2).axes.is_empty()
+}

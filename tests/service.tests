@@ -44,7 +44,7 @@ fn random_jobs(seed: u64, choices: [Value] = lookalikes.flatten()) -> List<Setti
   jobs
 }
 
-test "nothing on an axis can be mistaken for something else" (seed: u64) {
+test "nothing that an entry names can be mistaken for something else on an axis" (seed: u64) {
   for matrix in jobmatrix.plan(random_jobs(seed)) {
     entries = matrix.exclude + matrix.include
     names = matrix.axes.keys() + entries.flat_map(entry => entry.keys())
@@ -52,8 +52,8 @@ test "nothing on an axis can be mistaken for something else" (seed: u64) {
       expect not ["exclude", "include"].any(section => axis.equals_no_case_ascii(section))
       expect names.all(name => name == axis or not name.equals_no_case_ascii(axis))
 
-      compared = values + entries.filter_map(entry => copy entry.get(axis))
-      expect compared.all(a => compared.all(b => a == b or row_of(a) != row_of(b)))
+      named = entries.filter_map(entry => copy entry.get(axis))
+      expect named.all(a => values.all(b => a == b or row_of(a) != row_of(b)))
     }
   }
 }

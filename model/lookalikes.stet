@@ -85,6 +85,8 @@ fn parse_number(digits: Str) -> F64? {
 pub fn could_be_misread(matrix: Matrix) -> Bool {
   claim result == not is_unmistakable(matrix)
 
+  if matrix.axes.is_empty() { return false }
+
   respells_an_axis(matrix)
     or names_a_lookalike(matrix.axes, matrix.exclude)
     or names_a_lookalike(matrix.axes, matrix.include)

@@ -23,14 +23,21 @@ pub fn is_exact(matrices: [Matrix], wanted: [Settings], job_limit: Int) -> Bool 
 
   claim if result { is_each_once(expand_all(matrices), wanted) }
 
-  matrices.all(matrix => is_allowed(matrix, job_limit))
-    and has_each_once(expand_all(matrices), wanted)
+  var found = List<Settings>()
+  for done, matrix in matrices {
+    invariant identical(found, matrices[..done].flat_map(each => each.expand()))
+
+    given = matrix.expand()
+    if not is_allowed(matrix, given.size, job_limit) { return false }
+    found.append(given)
+  }
+
+  has_each_once(found, wanted)
 }
 
 // Whether a matrix can be written as text, can't be misread, gives from 1 to `job_limit` jobs, and
 // isn't too sparse.
-fn is_allowed(matrix: Matrix, job_limit: Int) -> Bool {
-  job_count = matrix.expand().size
+fn is_allowed(matrix: Matrix, job_count: Size, job_limit: Int) -> Bool {
   yaml.why_unwritable(matrix) is none
     and not lookalikes.could_be_misread(matrix)
     and 1 <= job_count <= job_limit

@@ -11,7 +11,28 @@ pub fn without_case(text: Str) -> Text { unicode.fold_full(unicode.upper(text)) 
 // Takes a name without its case.
 pub fn is_section(folded: Str) -> Bool { folded == "exclude" or folded == "include" }
 
-pub fn has_lookalikes(values: [Value]) -> Bool { values.size > 1 and could_confuse(values, values) }
+// Takes distinct values. Every list pays for this, so it's a quicker way to get
+// `could_confuse(values, values)`.
+pub fn has_lookalikes(values: [Value]) -> Bool {
+  if values.size == 1 { return false }
+  if values.any(value => is_expression(value)) { return true }
+
+  var texts = Set<Text>(), numbers = Set<u64>()
+  for value in values {
+    is_new = if value is :text(text) {
+      texts.add(without_case(text))
+    } else {
+      numbers.add(number_key(value) else never)
+    }
+
+    if not is_new { return true }
+  }
+
+  not numbers.is_empty()
+    and values.any(
+      value => value is :text(_) and number_key(value) is some(key) and numbers.has(key)
+    )
+}
 
 // Whether one of the named values is a lookalike of one on the axis. It files the axis's values by
 // what they could match, since the search can't afford to compare each pair.
@@ -45,15 +66,16 @@ fn clues(value: Value) -> List<Clue> {
   var found: List<Clue> = [:any_value]
   if is_expression(value) { found.push(:expression) }
   if value is :text(text) { found.push(:text(without_case(text))) }
-  if as_number(value) is some(number) {
-    found.push(:reads_as(number_key(number)))
-    if value is not :text(_) { found.push(:number(number_key(number))) }
+  if number_key(value) is some(key) {
+    found.push(:reads_as(key))
+    if value is not :text(_) { found.push(:number(key)) }
   }
 
   found
 }
 
 // A float can't be a key, and its bits would tell 0 from -0.
-fn number_key(number: F64) -> u64 {
+fn number_key(value: Value) -> u64? {
+  number = try as_number(value)
   if number == 0.0 { 0 } else { number.bits() }
 }

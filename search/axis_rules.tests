@@ -70,4 +70,5 @@ test "the search and the final check agree on what an entry can't name" (
   }
 
   expect could_confuse([awkward[named]], axis) == lookalikes.could_be_misread(one)
+  expect has_lookalikes(axis) == could_confuse(axis, axis)
 }

@@ -12,9 +12,11 @@ fn main() -> u8 {
   results = [
     is_as_usual("256 jobs in a grid", grid(4, 4), 1ms),
     is_as_usual("100,000 jobs in a grid", grid(5, 10), 3s),
+    is_as_usual("99,000 of those, with an expression", with_expression(grid(5, 10)), 3s),
     is_as_usual("200 jobs with 10 random flags", drawn(200, 10, 2), 100ms),
     is_as_usual("200 jobs with 20 random flags", drawn(200, 20, 2), 1s),
     is_as_usual("200 jobs with 40 random flags", drawn(200, 40, 2), 4s),
+    is_as_usual("99,000 of those, with an expression", with_expression(grid(5, 10)), 3s),
     is_as_usual("200 jobs with 100 random flags", drawn(200, 100, 2), 10s),
     is_as_usual("10,000 jobs with 8 random settings", drawn(10_000, 8, 5), 9s),
     is_as_usual("16,000 upgrades", upgrades(8_000), 1s),
@@ -41,6 +43,16 @@ fn grid(axis_count: Int, value_count: Int) -> List<Settings> {
   }
 
   matrix.expand()
+}
+
+// Makes one value of the first axis an expression, and drops some jobs that have another.
+fn with_expression(take jobs: List<Settings>) -> List<Settings> {
+  jobs.retain(job => job["a0"] != :int(1) or job["a1"] != :int(1))
+  for edit job in jobs {
+    if job["a0"] == :int(0) { job["a0"] = :text(`${{ vars.a }}`) }
+  }
+
+  jobs
 }
 
 // Each job has every setting, with a value drawn at random. A setting with two values is a flag.

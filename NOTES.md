@@ -1,10 +1,7 @@
 # Notes
 
 ## Open questions
-- **Whose matrices?** SPEC.md names no service. Its axes, exclusions and additions are those of GitHub Actions, so the package follows that service's published rules and writes YAML.
-- **What does the job limit count?** We count the jobs that a matrix finally gives, after its exclusions and additions. A service that limits the combinations before exclusions would need more splitting.
-- **What may a value be?** A text, a whole number or a Bool. Fractions, lists and nested settings aren't supported, and a version such as 3.10 has to be a text.
-- **Should another matrix cost more than its bytes?** Each needs a job definition of its own, which we don't count. So 250 upgrades, from each version to the next two, become 125 matrices.
+None.
 
 ## Rules that must always hold
 1. Every job that I asked for runs exactly once, with exactly my settings. If an exclusion removes one, an addition brings it back.
@@ -17,7 +14,8 @@
 8. A service that ignores case and type, and evaluates expressions, runs each of my jobs exactly once and no others, whatever the expressions turn out to be.
 
 ## Other rules
-- "Shorter" means fewer bytes of text. A split that saves only a few bytes is still made.
+- The job limit counts the jobs that a matrix finally gives, after its exclusions and additions.
+- "Shorter" means fewer bytes of text, so another matrix costs only its bytes. A split that saves only a few is still made.
 - Two different values are lookalikes if GitHub could take them for equal: `Debug` and `debug`, `1` and `"1"`, `1` and `true`, or an expression and anything else. Case is ignored in every script, so `σ` looks like `ς`, and `ß` like `ss`.
 - Each matrix is judged by itself. No exclusion or addition gives an axis's name a lookalike of one of that axis's values, so lookalikes may share an axis that no entry names. They don't split a full grid that's within the limit.
 - An axis's name never appears in another case in the same matrix, and `include` and `exclude`, in any case, are never axes.

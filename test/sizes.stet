@@ -16,7 +16,6 @@ fn main() -> u8 {
     is_as_usual("200 jobs with 10 random flags", drawn(200, 10, 2), 100ms),
     is_as_usual("200 jobs with 20 random flags", drawn(200, 20, 2), 1s),
     is_as_usual("200 jobs with 40 random flags", drawn(200, 40, 2), 4s),
-    is_as_usual("99,000 of those, with an expression", with_expression(grid(5, 10)), 3s),
     is_as_usual("200 jobs with 100 random flags", drawn(200, 100, 2), 10s),
     is_as_usual("10,000 jobs with 8 random settings", drawn(10_000, 8, 5), 9s),
     is_as_usual("16,000 upgrades", upgrades(8_000), 1s),

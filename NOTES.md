@@ -4,14 +4,18 @@
 None.
 
 ## Rules that must always hold
+They hold with any choice of matrices and axes.
 1. Every job that I asked for runs exactly once, with exactly my settings. If an exclusion removes one, an addition brings it back.
 2. No job runs that I didn't ask for.
 3. No matrix gives more jobs than my limit.
 4. The order of my jobs, and of the settings in each, doesn't change the text.
 5. A YAML reader gets back my names and values, each with its type.
 6. The text is never longer than a plain list of my jobs would be.
-7. My list is refused exactly when the limit or one of its jobs has a fault that README.md lists.
+7. My list is refused exactly when the limit, one of its jobs or one of my choices has a fault that README.md lists.
 8. A service that ignores case and type, and evaluates expressions, runs each of my jobs exactly once and no others, whatever the expressions turn out to be.
+9. I never get more matrices than I allowed, and I'm told that a number is too few only when no answer could exist.
+10. If the answer that I'd get without choosing a number has few enough matrices, I get that same answer.
+11. When I name the axes, every matrix has exactly those, in my order, or none. In every exclusion and addition my names come first, in my order, and the others follow by their bytes.
 
 ## Other rules
 - The job limit counts the jobs that a matrix finally gives, after its exclusions and additions.
@@ -20,7 +24,10 @@ None.
 - Each matrix is judged by itself. No exclusion or addition gives an axis's name a lookalike of one of that axis's values, so lookalikes may share an axis that no entry names. They don't split a full grid that's within the limit.
 - An axis's name never appears in another case in the same matrix, and `include` and `exclude`, in any case, are never axes.
 - Texts are written as they're given. An expression such as `${{ x }}` is left for the service to evaluate. Two jobs that it makes alike both run.
-- Axes are in order of their names, by bytes. Their values are sorted too: Bools, then numbers, then texts.
+- Axes that I didn't name are in order of their names, by bytes. An axis's values are always sorted: Bools, then numbers, then texts.
+- When I name the axes, a matrix goes without them only where that's shorter, or the search finds no way to have them. In a tie it has them.
+- A name that I give as an axis only has to be in one job. If other jobs spell it in another case, it's still accepted, and those jobs go in a matrix without axes.
+- To meet my choices, the jobs of lookalikes are listed as additions where that lets the others keep their axes.
 - A matrix's axes have at most 32 combinations for each job that it gives.
 - `expand` ignores an exclusion that names something other than an axis, and `to_yaml` writes it, though GitHub would refuse it. `plan` makes none.
 - An empty list of jobs gives no matrices, and an empty text.

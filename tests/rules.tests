@@ -1,4 +1,5 @@
 // Tries the rules in NOTES.md on generated lists of jobs.
+import fnv
 import jobmatrix { Matrix, Settings, Value }
 import random
 import unicode
@@ -58,6 +59,20 @@ test "the rules hold for flags that are each set in one job" {
   numbers = List.filled_by(30, i => i)
   jobs = numbers.map(on => Map.of(numbers, i => ("flag{i}", Value.bool(i == on))))
   expect_rules(jobs, each(7, 256), 0)
+}
+
+// A new text can rename a caller's jobs, so this should change only on purpose. The hash is of what
+// the package wrote before it had any choices.
+test "without choices, drawn lists get the texts that they always had" {
+  var rng = random.new(1), texts = ""
+  for _ in 0..300 {
+    var jobs = List<Settings>()
+    for _ in 0..=rng.below(2) { jobs.append(random_matrix(edit rng).expand()) }
+    if rng.below(3) == 0 { jobs.push(samples.job("a=true b=1 c=1")) }
+    texts.add(jobmatrix.write(jobs, [5, 20, 256][rng.below(3)]))
+  }
+
+  expect fnv.hash_32(texts) == 2357566587
 }
 
 fn combination_count(matrix: Matrix) -> Int { Matrix { axes: matrix.axes }.expand().size }

@@ -7,6 +7,7 @@ must not panic
 must terminate
 
 import ./model/canonical
+import ./model/choices
 import ./model/faults
 import ./model/listing
 import ./model/lookalikes
@@ -19,29 +20,51 @@ import ./search/search
 pub type Value = matrix.Value
 pub type Settings = matrix.Settings
 pub type Matrix = matrix.Matrix
+pub type MatrixCount = choices.MatrixCount
 pub type Problem = faults.Problem
 pub type Unwritable = yaml.Unwritable
 
 // The most jobs that GitHub Actions runs from one matrix.
 pub const default_job_limit = 256
 
-// Returns the YAML for `plan(jobs, job_limit)`, with one document for each matrix.
-export fn write(jobs: [Settings], job_limit: Int = default_job_limit) -> Text fails Problem {
-  claim fails == (job_limit < 1 or any job in jobs { faults.is_faulty(job) })
-  claim if fails problem { faults.is_first_problem(problem, jobs, job_limit) }
+// Returns the YAML for `plan(jobs, job_limit, matrices)`, with one document for each matrix.
+export fn write(
+  jobs: [Settings],
+  job_limit: Int = default_job_limit,
+  matrices: MatrixCount = :unlimited,
+) -> Text fails Problem {
+  claim if faults.has_problem(jobs, job_limit) {
+    fails problem and faults.is_first_problem(problem, jobs, job_limit)
+  } else if matrices is :at_most(most) and most < fewest_matrices(jobs, job_limit) {
+    fails problem and problem == :too_few_matrices(fewest_matrices(jobs, job_limit))
+  } else {
+    succeeds
+  }
 
   // The text reads back as plan's matrices, so what's claimed of those is true of the text.
-  claim if succeeds { reading.says(result, plan(jobs, job_limit)) }
-  claim if succeeds { result == yaml.documents(plan(jobs, job_limit)) }
+  claim if succeeds { reading.says(result, plan(jobs, job_limit, matrices)) }
+  claim if succeeds { result == yaml.documents(plan(jobs, job_limit, matrices)) }
 
-  yaml.documents(plan(jobs, job_limit))
+  yaml.documents(plan(jobs, job_limit, matrices))
 }
 
 // Returns matrices that together give each of the jobs once, and no others. None of them gives more
-// than `job_limit` jobs.
-export fn plan(jobs: [Settings], job_limit: Int = default_job_limit) -> List<Matrix> fails Problem {
-  claim fails == (job_limit < 1 or any job in jobs { faults.is_faulty(job) })
-  claim if fails problem { faults.is_first_problem(problem, jobs, job_limit) }
+// than `job_limit` jobs, and there are no more of them than `matrices` allows.
+export fn plan(
+  jobs: [Settings],
+  job_limit: Int = default_job_limit,
+  matrices: MatrixCount = :unlimited,
+) -> List<Matrix> fails Problem {
+  claim if faults.has_problem(jobs, job_limit) {
+    fails problem and faults.is_first_problem(problem, jobs, job_limit)
+  } else if matrices is :at_most(most) and most < fewest_matrices(jobs, job_limit) {
+    fails problem and problem == :too_few_matrices(fewest_matrices(jobs, job_limit))
+  } else {
+    succeeds
+  }
+
+  claim if succeeds and matrices is :at_most(most) { result.size <= most }
+  claim if succeeds and matrices is :fewest { result.size <= fewest_matrices(jobs, job_limit) }
   claim if succeeds {
     every one in result {
       if one.expand() returns given { 1 <= given.size <= job_limit }
@@ -84,11 +107,22 @@ export fn plan(jobs: [Settings], job_limit: Int = default_job_limit) -> List<Mat
   if faults.first_problem(jobs, job_limit) is some(problem) { fail problem }
 
   forms = canonical.distinct_jobs(jobs)
+  fewest = forms.size.ceil_div(job_limit)
+  most = matrices.most(fewest)
+  if most < fewest { fail Problem.too_few_matrices(fewest) }
+
   wanted = canonical.to_jobs(forms)
   proof canonical.each_comes_back(forms, jobs, wanted)
-  matrices = listing.choose(search.propose(forms, job_limit), wanted, job_limit)
-  proof if matrix.expand_all(matrices) returns found { verify.counts_agree(found, wanted, jobs) }
-  matrices
+  chosen = listing.choose(search.propose(forms, job_limit), wanted, job_limit, most)
+  proof if matrix.expand_all(chosen) returns found { verify.counts_agree(found, wanted, jobs) }
+  chosen
+}
+
+// For the claims. proved.stet shows that no fewer matrices could give the jobs.
+fn fewest_matrices(jobs: [Settings], job_limit: Int) -> Int {
+  require job_limit >= 1
+
+  canonical.distinct_jobs(jobs).size.ceil_div(job_limit)
 }
 
 // Returns one matrix as a YAML document, whose only key is "matrix". It never fails for a matrix

@@ -17,6 +17,8 @@ pub type Problem =
   | expression_in_name(Int)
   // The job at this index has a whole number above 2^53 or below -2^53.
   | number_too_large(Int)
+  // The jobs don't fit in the matrices that were allowed. They need at least this many.
+  | too_few_matrices(Int)
 
 pub Problem is Shown {
   fn text(self) -> Text {
@@ -27,12 +29,13 @@ pub Problem is Shown {
       :expression_in_name(index) => "the job at index {index} has an expression in a name"
       :number_too_large(index) =>
         "the job at index {index} has a number above 2^53 or below -2^53, so give it as a text"
+      :too_few_matrices(fewest) => "the number of matrices has to be at least {fewest}"
     }
   }
 }
 
 pub fn first_problem(jobs: [Settings], job_limit: Int) -> Problem? {
-  claim (result is not none) == (job_limit < 1 or any job in jobs { is_faulty(job) })
+  claim (result is not none) == has_problem(jobs, job_limit)
   claim if result is some(problem) { is_first_problem(problem, jobs, job_limit) }
 
   if job_limit < 1 { return :limit_too_low(job_limit) }
@@ -57,12 +60,16 @@ fn is_too_large(value: Value) -> Bool {
 
 // ## The rules, for the claims
 
+pub spec fn has_problem(jobs: [Settings], job_limit: Int) -> Bool {
+  job_limit < 1 or any job in jobs { is_faulty(job) }
+}
+
 // The limit comes first, and then the first faulty job, with the first of its faults.
 pub spec fn is_first_problem(problem: Problem, jobs: [Settings], job_limit: Int) -> Bool {
   if job_limit < 1 { return problem == :limit_too_low(job_limit) }
 
   match problem {
-    :limit_too_low(_) => false
+    :limit_too_low(_) | :too_few_matrices(_) => false
     :empty_job(i) => is_first_faulty(jobs, i) and jobs[i].is_empty()
     :names_alike(i) => is_first_faulty(jobs, i) and has_names_alike(jobs[i])
     :expression_in_name(i) =>

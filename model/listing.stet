@@ -6,12 +6,18 @@ import ./matrix { Matrix, Settings, combinations, expand_all, has_no_repeats }
 import ./verify
 import ./yaml
 
-// Returns the proposed matrices if they pass the check and are no longer than a plain list of the
-// jobs. Otherwise it returns that list.
-pub fn choose(take proposed: List<Matrix>, wanted: [Settings], job_limit: Int) -> List<Matrix> {
-  require job_limit >= 1
+// Returns the proposed matrices if they pass the check, are at most `most` and are no longer than a
+// plain list of the jobs. Otherwise it returns that list.
+pub fn choose(
+  take proposed: List<Matrix>,
+  wanted: [Settings],
+  job_limit: Int,
+  most: Int = Int.max_value(),
+) -> List<Matrix> {
+  require job_limit >= 1, most >= wanted.size.ceil_div(job_limit)
   proved require has_no_repeats(wanted), every job in wanted { not job.is_empty() }
 
+  claim result.size <= most
   claim every matrix in result {
     if matrix.expand() returns found { 1 <= found.size <= job_limit }
   }
@@ -29,7 +35,7 @@ pub fn choose(take proposed: List<Matrix>, wanted: [Settings], job_limit: Int) -
   claim if expand_all(result) returns found { verify.is_each_once(found, wanted) }
   claim yaml.documents(result).size <= yaml.documents(plain_list(wanted, job_limit)).size
 
-  is_right = verify.is_exact(proposed, wanted, job_limit)
+  is_right = proposed.size <= most and verify.is_exact(proposed, wanted, job_limit)
   plain = plain_list(wanted, job_limit)
   if is_right and yaml.documents(proposed).size <= yaml.documents(plain).size { return proposed }
   plain
@@ -48,10 +54,13 @@ pub fn plain_list(jobs: [Settings], job_limit: Int) -> List<Matrix> {
     every job in matrix.include { jobs.has(job) }
   }
 
+  claim result.size == jobs.size.ceil_div(job_limit)
   claim every i in 0..result.size - 1 { result[i].include.size == job_limit }
 
   var matrices = List<Matrix>(), done = 0
   while done < jobs.size {
+    invariant (matrices.size - 1) * job_limit < done
+      and done == min(matrices.size * job_limit, jobs.size)
     invariant every i, matrix in matrices {
       matrix.include.size == job_limit or (i == matrices.size - 1 and done == jobs.size)
     }

@@ -21,6 +21,13 @@ test "a longer proposal gives way to a plain list" {
   expect chosen(proposed) == plain()
 }
 
+test "a proposal with too many matrices gives way to a plain list" {
+  proposed = [Matrix { axes: axes("a=1,2,3") }, Matrix { axes: axes("b=1,2,3") }]
+  wanted = expand_all(proposed)
+  expect choose(proposed, wanted, 256, most: 2) == proposed
+  expect choose(proposed, wanted, 256, most: 1) == [Matrix { include: wanted }]
+}
+
 test "a proposal that a service could misread gives way to a plain list" {
   misread = Matrix { axes: axes("a=x,X,y b=1,2,3"), exclude: [job("a=x b=1")] }
   expect choose([misread], misread.expand(), 256) == [Matrix { include: misread.expand() }]

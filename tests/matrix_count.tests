@@ -1,0 +1,51 @@
+// Tries the choice of how many matrices there may be.
+import jobmatrix { Matrix, Problem, Settings }
+import ../model/samples { axes, job, jobs }
+
+// Returns the jobs of a full grid for each line.
+fn grids(lines: [Str]) -> List<Settings> {
+  lines.flat_map(line => Matrix { axes: axes(line) }.expand())
+}
+
+fn nine_jobs() -> List<Settings> {
+  grids(["os=ubuntu-latest node=16,18,20,22,24", "os=macos-latest,windows-latest node=22,24"])
+}
+
+fn shards(count: Int) -> List<Settings> { List.filled_by(count, i => job("shard={i + 1}")) }
+
+test "an answer that has few enough matrices stays as it is" {
+  expect jobmatrix.write(nine_jobs(), matrices: :at_most(each(2, 3, Int.max_value())))
+    == jobmatrix.write(nine_jobs())
+  expect jobmatrix.write(nine_jobs()).size == 125
+}
+
+test "the fewest matrices depend on the limit" {
+  expect jobmatrix.plan(nine_jobs(), matrices: :fewest).size == 1
+  expect jobmatrix.plan(nine_jobs(), Int.max_value(), :fewest).size == 1
+  expect jobmatrix.plan(nine_jobs(), 4, :fewest).size == 3
+  expect jobmatrix.write(
+    nine_jobs(),
+    4,
+    :at_most(each(2, 0, Int.min_value())),
+  ) fails :too_few_matrices(3)
+  expect "{Problem.too_few_matrices(3)}" == "the number of matrices has to be at least 3"
+}
+
+test "a job that's given twice takes one place" {
+  twice = shards(512) + shards(512)
+  expect jobmatrix.plan(twice, matrices: :fewest).map(one => one.expand().size) == [256, 256]
+  expect jobmatrix.write(twice, matrices: :at_most(1)) fails :too_few_matrices(2)
+  expect jobmatrix.write(twice + [job("shard=513")], matrices: :at_most(2)) fails :too_few_matrices(
+    3
+  )
+}
+
+test "an empty list needs no matrices" {
+  expect jobmatrix.write([], matrices: each(:fewest, :at_most(0))) == ""
+  expect jobmatrix.write([], matrices: :at_most(-1)) fails :too_few_matrices(0)
+}
+
+test "the limit and the jobs are judged before the number of matrices" {
+  expect jobmatrix.write(nine_jobs(), 0, :at_most(0)) fails :limit_too_low(0)
+  expect jobmatrix.write(jobs(["a=1", ""]), matrices: :at_most(0)) fails :empty_job(1)
+}

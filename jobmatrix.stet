@@ -113,7 +113,12 @@ export fn plan(
 
   wanted = canonical.to_jobs(forms)
   proof canonical.each_comes_back(forms, jobs, wanted)
-  chosen = listing.choose(search.propose(forms, job_limit), wanted, job_limit, most)
+  proposal = search.propose(forms, job_limit)
+  var chosen = listing.choose(proposal.matrices(), wanted, job_limit)
+  if chosen.size > most {
+    chosen = listing.choose(proposal.reduced_to(most), wanted, job_limit, most)
+  }
+
   proof if matrix.expand_all(chosen) returns found { verify.counts_agree(found, wanted, jobs) }
   chosen
 }

@@ -1,4 +1,5 @@
 // Short ways to write jobs and matrices in tests, and to see them as a service would.
+import random
 import unicode
 import ./matrix { Matrix, Settings, Value }
 
@@ -24,6 +25,29 @@ pub fn axes(line: Str) -> Map<Text, List<Value>> {
   }
 
   by_name
+}
+
+// Returns the jobs of a full grid for each line of axes.
+pub fn grids(lines: [Str]) -> List<Settings> {
+  lines.flat_map(line => Matrix { axes: axes(line) }.expand())
+}
+
+// Returns an axis such as "a=0,1,2".
+pub fn numbers(name: Str, count: Int) -> Text {
+  "{name}={List.filled_by(count, i => "{i}").join(",")}"
+}
+
+// Reorders both the jobs and the settings in each.
+pub fn shuffled(given: [Settings], seed: u64) -> List<Settings> {
+  var rng = random.new(seed), reordered = List<Settings>()
+  for each in given {
+    var pairs = each.into_list()
+    rng.shuffle(edit pairs)
+    reordered.push(Map.of_pairs(pairs))
+  }
+
+  rng.shuffle(edit reordered)
+  reordered
 }
 
 // Returns each way to set some chains of flags, where a flag can only be on if the one before it

@@ -2,7 +2,7 @@
 
 import ./axes
 import ./catalog { Catalog, JobId, NameId, SettingId }
-import ./draft { Draft }
+import ./draft { Draft, are_in }
 import ./layout
 import ./restoring
 
@@ -37,6 +37,45 @@ pub fn thoroughly(catalog: Catalog, jobs: [JobId], first_axes: [NameId]) -> Draf
     restoring.shorten(catalog, on_axes(catalog, jobs, names, keeps_rare: true), names),
   )
   best
+}
+
+// Fits jobs that have to share a matrix. It also tries the axes that some of them had before, both
+// with just the combinations that those had, and with any that fit.
+pub fn again(catalog: Catalog, jobs: [JobId], earlier: [Draft]) -> Draft {
+  proved require catalog.has_jobs(jobs), are_in(earlier, catalog)
+  claim result.is_in(catalog)
+
+  var best = Draft { listed: jobs }, trials = Set.of([axes.guess(catalog, jobs).sorted()])
+  for draft in earlier {
+    invariant best.is_in(catalog)
+
+    if draft.axes.is_empty() { continue }
+
+    names = draft.axis_names(catalog)
+    was_combined = Set.of(draft.combined)
+    combined = layout.combinable(catalog, jobs, names).filter(job => was_combined.has(job))
+    best.improve(catalog, layout.lay_out(catalog, jobs, names, combined))
+    trials.put(names)
+  }
+
+  for names in trials {
+    invariant best.is_in(catalog)
+
+    best.improve(catalog, on_axes(catalog, jobs, names))
+  }
+
+  best
+}
+
+// Returns the draft, or a shorter one for the same jobs.
+pub fn polish(catalog: Catalog, take draft: Draft) -> Draft {
+  proved require draft.is_in(catalog)
+  claim result.is_in(catalog)
+
+  jobs = draft.jobs()
+  names = if draft.axes.is_empty() { axes.guess(catalog, jobs) } else { draft.axis_names(catalog) }
+  draft.improve(catalog, thoroughly(catalog, jobs, names))
+  draft
 }
 
 // Returns a matrix with these axes, or else a plain list if that's as short.

@@ -9,6 +9,7 @@ import ./draft { Draft, are_in }
 import ./fit
 import ./merging
 import ./partitions
+import ./reducing
 
 // Splitting off a few jobs at a time could take as many levels as there are jobs. Below this
 // level, jobs are only cut up to fit the limit.
@@ -16,13 +17,30 @@ const max_levels = 16
 
 type Levels = Int where 0 <= it <= max_levels
 
-pub fn propose(wanted: [Job], job_limit: Int) -> List<Matrix> {
+// What the search found, with as many matrices as it liked.
+pub type Proposal { catalog: Catalog, drafts: List<Draft>, job_limit: Int }
+  claim are_in(@drafts, @catalog) and @job_limit >= 1
+
+pub fn propose(wanted: [Job], job_limit: Int) -> Proposal {
   require job_limit >= 1
 
-  if wanted.is_empty() { return [] }
-
   catalog = Catalog(wanted)
+  if wanted.is_empty() { return Proposal { catalog, drafts: [], job_limit } }
+
   drafts = arrange(catalog, catalog.all_jobs(), job_limit, max_levels)
+  Proposal { catalog, drafts, job_limit }
+}
+
+pub fn Proposal.matrices(self) -> List<Matrix> { to_matrices(@catalog, @drafts) }
+
+// Searches on for a way to give the same jobs with no more than this many matrices.
+pub fn Proposal.reduced_to(self, most: Size) -> List<Matrix> {
+  to_matrices(@catalog, reducing.reduce(@catalog, @drafts, @job_limit, most))
+}
+
+fn to_matrices(catalog: Catalog, drafts: [Draft]) -> List<Matrix> {
+  proved require are_in(drafts, catalog)
+
   drafts.sorted_by(draft => draft.jobs()).map(draft => draft.to_matrix(catalog))
 }
 

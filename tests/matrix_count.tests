@@ -1,11 +1,7 @@
 // Tries the choice of how many matrices there may be.
-import jobmatrix { Matrix, Problem, Settings }
-import ../model/samples { axes, job, jobs }
-
-// Returns the jobs of a full grid for each line.
-fn grids(lines: [Str]) -> List<Settings> {
-  lines.flat_map(line => Matrix { axes: axes(line) }.expand())
-}
+import jobmatrix { Problem, Settings }
+import ./answers { checked_text }
+import ../model/samples { grids, job, jobs, numbers }
 
 fn nine_jobs() -> List<Settings> {
   grids(["os=ubuntu-latest node=16,18,20,22,24", "os=macos-latest,windows-latest node=22,24"])
@@ -48,4 +44,19 @@ test "an empty list needs no matrices" {
 test "the limit and the jobs are judged before the number of matrices" {
   expect jobmatrix.write(nine_jobs(), 0, :at_most(0)) fails :limit_too_low(0)
   expect jobmatrix.write(jobs(["a=1", ""]), matrices: :at_most(0)) fails :empty_job(1)
+}
+
+test "nine jobs keep their axes in one matrix" {
+  text = checked_text(nine_jobs(), each(:at_most(1), :fewest))
+  expect text.count("matrix:") == 1 and text.size <= 196
+}
+
+test "the jobs of one matrix are spread over the room in the others" {
+  set_time_limit(120s)
+
+  wanted = grids(["{numbers("a", 20)} {numbers("b", 20)} {numbers("c", 10)} {numbers("d", 5)}"])
+  expect jobmatrix.plan(wanted).size == 80
+
+  text = checked_text(wanted, :fewest)
+  expect text.count("matrix:") == 79 and text.size <= 17_000
 }

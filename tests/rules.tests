@@ -1,10 +1,11 @@
 // Tries the rules in NOTES.md on generated lists of jobs.
 import fnv
-import jobmatrix { Matrix, Settings, Value }
+import jobmatrix { Matrix, MatrixCount, Settings, Value }
 import random
 import unicode
+import ./answers { text_of }
 import ../model/canonical
-import ../model/samples { chains }
+import ../model/samples { chains, shuffled }
 import ../model/verify
 import ../search/search
 
@@ -102,35 +103,41 @@ fn random_settings(edit rng: random.Rng, names: [Str], draws: Int) -> Settings {
 }
 
 fn expect_rules(jobs: [Settings], limit: Int, seed: u64) {
+  unlimited = expect_rules_with(jobs, limit, :unlimited, seed)
+
+  // This is any number from the fewest up to the one that the search likes.
+  fewest = canonical.distinct_jobs(jobs).size.ceil_div(limit)
+  var rng = random.new(seed)
+  most = fewest + rng.below(unlimited.size - fewest + 1)
+  limited = expect_rules_with(jobs, limit, :at_most(most), seed)
+  expect limited.size <= most
+  if most == unlimited.size { expect text_of(limited) == text_of(unlimited) }
+  expect jobmatrix.plan(jobs, limit, :at_most(fewest - 1)) fails :too_few_matrices(count)
+    and count == fewest
+
   // `plan` would replace a wrong answer with a plain list, so this is where a bug in the search
   // shows.
-  expect verify.is_exact(search.propose(canonical.distinct_jobs(jobs), limit), jobs, limit)
+  proposal = search.propose(canonical.distinct_jobs(jobs), limit)
+  expect verify.is_exact(proposal.matrices(), jobs, limit)
+  reduced = proposal.reduced_to(fewest)
+  expect reduced.size == fewest and verify.is_exact(reduced, jobs, limit)
+}
 
-  matrices = jobmatrix.plan(jobs, limit)
+// Returns the matrices.
+fn expect_rules_with(jobs: [Settings], limit: Int, count: MatrixCount, seed: u64) -> List<Matrix> {
+  matrices = jobmatrix.plan(jobs, limit, count)
   run = matrices.flat_map(matrix => matrix.expand())
   expect jobs.all(job => run.count(other => other == job) == 1)
   expect run.all(job => jobs.has(job))
   expect matrices.all(matrix => 1 <= matrix.expand().size <= limit)
   expect matrices.all(matrix => combination_count(matrix) <= 32 * matrix.expand().size)
 
-  text = jobmatrix.write(jobs, limit)
-  expect text == jobmatrix.write(shuffled(jobs, seed), limit)
+  text = jobmatrix.write(shuffled(jobs, seed), limit, count)
+  expect text == text_of(matrices)
   expect text.size <= plain_list(run, limit).size
-}
-
-// Reorders both the jobs and the settings in each.
-fn shuffled(jobs: [Settings], seed: u64) -> List<Settings> {
-  var rng = random.new(seed), reordered = List<Settings>()
-  for job in jobs {
-    var pairs = job.into_list()
-    rng.shuffle(edit pairs)
-    reordered.push(Map.of_pairs(pairs))
-  }
-
-  rng.shuffle(edit reordered)
-  reordered
+  matrices
 }
 
 fn plain_list(jobs: [Settings], limit: Int) -> Text {
-  jobs.chunks(limit).map(part => jobmatrix.to_yaml(Matrix { include: part })).join("---\n")
+  text_of(jobs.chunks(limit).map(part => Matrix { include: part }))
 }

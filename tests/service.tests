@@ -69,7 +69,7 @@ fn as_seen(value: Value, results: [Row]) -> Value {
 // Expects a service that sees each value in this way to run the jobs.
 fn expect_runs(jobs: [Settings], see: fn(Value) -> Value) {
   // `plan` would hide a slip in the search behind a plain list.
-  expect verify.is_exact(search.propose(canonical.distinct_jobs(jobs), 256), jobs, 256)
+  expect verify.is_exact(search.propose(canonical.distinct_jobs(jobs), 256).matrices(), jobs, 256)
 
   run = samples.as_run(jobmatrix.plan(jobs), see)
 

@@ -34,18 +34,27 @@ pub fn has_lookalikes(values: [Value]) -> Bool {
     )
 }
 
-// Whether one of the named values is a lookalike of one on the axis. It files the axis's values by
-// what they could match, since the search can't afford to compare each pair.
+// Whether one of the named values is a lookalike of one on the axis.
 pub fn could_confuse(named: [Value], axis: [Value]) -> Bool {
+  index = Index(axis)
+  named.any(value => index.has_lookalike_of(value))
+}
+
+// Values filed by what they could match, since the search can't afford to compare each pair.
+pub type Index { filed: Map<Clue, List<Value>> }
+
+pub fn Index.new(values: [Value]) -> Index {
   var filed = Map<Clue, List<Value>>()
-  for value in axis {
+  for value in values {
     for clue in clues(value) { filed.get_or_insert(clue, []).push(value) }
   }
 
-  named.any(value => {
-    clues(value).any(clue => {
-      filed.get(clue.counterpart()) is some(found) and found.any(other => other != value)
-    })
+  Index { filed }
+}
+
+pub fn Index.has_lookalike_of(self, value: Value) -> Bool {
+  clues(value).any(clue => {
+    @filed.get(clue.counterpart()) is some(found) and found.any(other => other != value)
   })
 }
 

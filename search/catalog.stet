@@ -205,6 +205,15 @@ pub fn Catalog.could_confuse(self, settings: [SettingId], axis: [SettingId]) -> 
   not named.is_empty() and axis_rules.could_confuse(@values(named), @values(axis))
 }
 
+// Takes settings with one name, and returns those that have a lookalike among the others.
+pub fn Catalog.lookalikes_among(self, settings: [SettingId]) -> List<SettingId> {
+  proved require @has_settings(settings)
+
+  doubtful = settings.filter(id => @names[@name_of(id)].has_lookalikes)
+  index = axis_rules.Index(@values(doubtful))
+  doubtful.filter(id => index.has_lookalike_of(@setting(id).value()))
+}
+
 pub fn Catalog.values(self, ids: [SettingId]) -> List<Value> {
   proved require @has_settings(ids)
 

@@ -26,16 +26,23 @@ pub fn quickly(catalog: Catalog, jobs: [JobId]) -> Draft {
 }
 
 // Starts from these axes, and keeps making changes while they shorten the matrix.
-pub fn thoroughly(catalog: Catalog, jobs: [JobId], first_axes: [NameId]) -> Draft {
+pub fn thoroughly(
+  catalog: Catalog,
+  jobs: [JobId],
+  first_axes: [NameId],
+  lists_lookalikes: Bool = false,
+) -> Draft {
   proved require catalog.has_jobs(jobs)
   claim result.is_in(catalog)
 
-  names = better_axes(catalog, jobs, first_axes)
-  var best = restoring.shorten(catalog, on_axes(catalog, jobs, names), names)
-  best.improve(
+  names = better_axes(catalog, jobs, first_axes, lists_lookalikes)
+  var best = restoring.shorten(
     catalog,
-    restoring.shorten(catalog, on_axes(catalog, jobs, names, keeps_rare: true), names),
+    on_axes(catalog, jobs, names, lists_lookalikes: lists_lookalikes),
+    names,
   )
+  with_rare = on_axes(catalog, jobs, names, keeps_rare: true, lists_lookalikes: lists_lookalikes)
+  best.improve(catalog, restoring.shorten(catalog, with_rare, names))
   best
 }
 
@@ -61,7 +68,7 @@ pub fn again(catalog: Catalog, jobs: [JobId], earlier: [Draft]) -> Draft {
   for names in trials {
     invariant best.is_in(catalog)
 
-    best.improve(catalog, on_axes(catalog, jobs, names))
+    best.improve(catalog, on_axes(catalog, jobs, names, lists_lookalikes: true))
   }
 
   best
@@ -74,21 +81,49 @@ pub fn polish(catalog: Catalog, take draft: Draft) -> Draft {
 
   jobs = draft.jobs()
   names = if draft.axes.is_empty() { axes.guess(catalog, jobs) } else { draft.axis_names(catalog) }
-  draft.improve(catalog, thoroughly(catalog, jobs, names))
+  draft.improve(catalog, thoroughly(catalog, jobs, names, lists_lookalikes: true))
   draft
 }
 
-// Returns a matrix with these axes, or else a plain list if that's as short.
+// Returns a matrix with these axes, or else a plain list if that's as short. Lookalikes that an
+// entry would name are usually best split up. Where that may not be done, `lists_lookalikes` also
+// tries taking them off the axes.
 pub fn on_axes(
   catalog: Catalog,
   jobs: [JobId],
   names: [NameId],
   keeps_rare: Bool = false,
+  lists_lookalikes: Bool = false,
 ) -> Draft {
   proved require catalog.has_jobs(jobs)
   claim result.is_in(catalog), catalog.all_have(result.combined, names)
 
-  var combined = layout.combinable(catalog, jobs, names), rounds = 0
+  var best = Draft { listed: jobs }, combinable = layout.combinable(catalog, jobs, names)
+  if lists_lookalikes {
+    lookalikes = layout.lookalikes(catalog, jobs, names)
+    clear = combinable.filter(job => not catalog.jobs[job].any(id => lookalikes.has(id)))
+    if clear.size < combinable.size {
+      combined = without_rare(catalog, clear, names, keeps_rare)
+      best.improve(catalog, layout.lay_out(catalog, jobs, names, combined))
+    }
+  }
+
+  combined = without_rare(catalog, combinable, names, keeps_rare)
+  best.improve(catalog, layout.lay_out(catalog, jobs, names, combined))
+  best
+}
+
+// Drops the jobs that had better be listed.
+fn without_rare(
+  catalog: Catalog,
+  take combined: List<JobId>,
+  names: [NameId],
+  keeps_rare: Bool,
+) -> List<JobId> {
+  proved require catalog.all_have(combined, names)
+  claim catalog.all_have(result, names)
+
+  var rounds = 0
   while values_to_drop(catalog, combined, names, keeps_rare, rounds) is some(dropped) {
     invariant catalog.all_have(combined, names)
     invariant 0 <= rounds <= Size.max_items() - combined.size
@@ -102,16 +137,20 @@ pub fn on_axes(
     rounds += 1
   }
 
-  var best = Draft { listed: jobs }
-  best.improve(catalog, layout.lay_out(catalog, jobs, names, combined))
-  best
+  combined
 }
 
 // Tries adding or removing one axis at a time. Other names may then gain or lose their places.
-fn better_axes(catalog: Catalog, jobs: [JobId], first_axes: [NameId]) -> List<NameId> {
+fn better_axes(
+  catalog: Catalog,
+  jobs: [JobId],
+  first_axes: [NameId],
+  lists_lookalikes: Bool,
+) -> List<NameId> {
   proved require catalog.has_jobs(jobs)
 
-  var names = copy first_axes, best = on_axes(catalog, jobs, names)
+  var names = copy first_axes
+  var best = on_axes(catalog, jobs, names, lists_lookalikes: lists_lookalikes)
   var allowed = axes.candidates(catalog, jobs)
   for name in allowed.first_items(max_axis_trials).list() {
     others = allowed.filter(other => other != name)
@@ -122,7 +161,7 @@ fn better_axes(catalog: Catalog, jobs: [JobId], first_axes: [NameId]) -> List<Na
       axes.independent(catalog, jobs, names, beside: [name])
     }
 
-    if best.improve(catalog, on_axes(catalog, jobs, trial)) {
+    if best.improve(catalog, on_axes(catalog, jobs, trial, lists_lookalikes: lists_lookalikes)) {
       names = trial
       if is_axis { allowed = others }
     }

@@ -1,6 +1,6 @@
 // Writes jobs as one matrix, once its axes have been chosen.
 
-import ./catalog { Catalog, Column, Entry, JobId, NameId }
+import ./catalog { Catalog, Column, Entry, JobId, NameId, SettingId }
 import ./draft { Draft }
 import ./extras
 import ./grid { Cell, Grid, Mark }
@@ -31,6 +31,21 @@ pub fn combinable(catalog: Catalog, jobs: [JobId], axes: [NameId]) -> List<JobId
       and jobs_at[on_axes] == 1
       and not shapes.any(shape => jobs_at.has(catalog.select(job, shape)))
   })
+}
+
+// Returns those of the jobs' settings on these axes that have a lookalike in another of the jobs.
+// If all the jobs with one of those are listed, no entry can be misread.
+pub fn lookalikes(catalog: Catalog, jobs: [JobId], axes: [NameId]) -> Set<SettingId> {
+  proved require catalog.has_jobs(jobs)
+
+  var found = Set<SettingId>()
+  if not catalog.has_lookalike_values { return found }
+
+  for column in catalog.columns(jobs) {
+    if axes.has(column.name) { found.extend(catalog.lookalikes_among(column.values)) }
+  }
+
+  found
 }
 
 // Returns a matrix in which the `combined` jobs are combinations, and the other jobs are listed.

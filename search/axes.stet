@@ -11,6 +11,18 @@ pub fn guess(catalog: Catalog, jobs: [JobId]) -> List<NameId> {
   independent(catalog, jobs, candidates(catalog, jobs))
 }
 
+// A job that lacks some axes would go into each combination that agrees with it on the rest. So if
+// there's one, this adds the names that every job has, which may keep it apart.
+pub fn widened(catalog: Catalog, jobs: [JobId], names: [NameId]) -> List<NameId> {
+  proved require catalog.has_jobs(jobs)
+
+  barred = catalog.barred_names(jobs)
+  common =
+    catalog.columns(jobs).filter(column => column.job_count == jobs.size).map(column => column.name)
+  if names.all(name => common.has(name)) { return names }
+  names + common.filter(name => not (names.has(name) or barred.has(name)))
+}
+
 // Returns the names that could be axes for most of the jobs, with the least promising first. Those
 // are the ones with lookalikes, which entries may not name, then those that some jobs lack, then
 // those with the most values, and then the longest.

@@ -52,7 +52,9 @@ pub fn again(catalog: Catalog, jobs: [JobId], earlier: [Draft]) -> Draft {
   proved require catalog.has_jobs(jobs), are_in(earlier, catalog)
   claim result.is_in(catalog)
 
-  var best = Draft { listed: jobs }, trials = Set.of([axes.guess(catalog, jobs).sorted()])
+  guess = axes.guess(catalog, jobs)
+  var trials = Set.of([guess.sorted(), axes.widened(catalog, jobs, guess).sorted()])
+  var best = Draft { listed: jobs }
   for draft in earlier {
     invariant best.is_in(catalog)
 

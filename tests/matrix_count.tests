@@ -93,3 +93,10 @@ test "an odd job costs a grid only the jobs that it could be confused with" {
   [matrix] = jobmatrix.plan(grid + [job(odd)], matrices: :fewest) else panic("they fit in one")
   expect matrix.include.count(entry => entry.size > 1 or entry == job(odd)) == listed
 }
+
+test "a setting that the axes determine becomes one, if that keeps an odd job apart" {
+  rest = "db=my,pg node=18,20,22,24"
+  grid = grids(["{rest} os=linux,mac shell=bash", "{rest} os=windows shell=pwsh"])
+  odd = job("lint=true shell=zsh")
+  expect jobmatrix.plan(grid + [odd], matrices: :fewest).map(one => one.include) == [[odd]]
+}

@@ -79,6 +79,20 @@ pub fn Draft.size(self, catalog: Catalog) -> TextSize {
     + @listed.sum(job => catalog.entry_size(catalog.jobs[job]))
 }
 
+// Returns the first, unless the second is shorter.
+pub fn shorter(catalog: Catalog, take first: List<Draft>, take second: List<Draft>) -> List<Draft> {
+  proved require are_in(first, catalog), are_in(second, catalog)
+  claim are_in(result, catalog)
+
+  if total_size(catalog, second) < total_size(catalog, first) { second } else { first }
+}
+
+fn total_size(catalog: Catalog, drafts: [Draft]) -> TextSize {
+  proved require are_in(drafts, catalog)
+
+  drafts.sum(draft => draft.size(catalog))
+}
+
 pub fn Draft.to_matrix(self, catalog: Catalog) -> Matrix {
   proved require @is_in(catalog)
 

@@ -1,8 +1,9 @@
 // Looks for the shortest way to make do with fewer matrices than the search would like.
 
 import ./catalog { Catalog }
-import ./draft { Draft, are_in }
+import ./draft { Draft, are_in, shorter }
 import ./fit
+import ./pairing
 import ./pouring
 
 // A thorough fit takes many times as long as a quick one, so only the longest matrices get one.
@@ -13,7 +14,15 @@ pub fn reduce(catalog: Catalog, drafts: [Draft], job_limit: Int, most: Size) -> 
   proved require are_in(drafts, catalog), job_limit >= 1
   claim are_in(result, catalog)
 
-  polished(catalog, pouring.pour(catalog, drafts, job_limit, most))
+  paired = pairing.join(catalog, drafts, job_limit, most)
+  polished(
+    catalog,
+    shorter(
+      catalog,
+      pouring.pour(catalog, paired, job_limit, most),
+      pouring.pour(catalog, drafts, job_limit, most),
+    ),
+  )
 }
 
 fn polished(catalog: Catalog, take drafts: List<Draft>) -> List<Draft> {

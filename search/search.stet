@@ -5,7 +5,7 @@ import ../model/canonical { Job }
 import ../model/matrix { Matrix }
 import ./axes
 import ./catalog { Catalog, JobId, TextSize }
-import ./draft { Draft, are_in }
+import ./draft { Draft, are_in, shorter }
 import ./fit
 import ./merging
 import ./partitions
@@ -83,18 +83,4 @@ fn estimate(catalog: Catalog, jobs: [JobId], job_limit: Int) -> TextSize {
   draft = fit.quickly(catalog, jobs)
   more_matrices = (jobs.size - 1) / job_limit
   draft.size(catalog) + F64(more_matrices) * Draft { axes: draft.axes }.size(catalog)
-}
-
-// Returns the first, unless the second is shorter.
-fn shorter(catalog: Catalog, take first: List<Draft>, take second: List<Draft>) -> List<Draft> {
-  proved require are_in(first, catalog), are_in(second, catalog)
-  claim are_in(result, catalog)
-
-  if total_size(catalog, second) < total_size(catalog, first) { second } else { first }
-}
-
-fn total_size(catalog: Catalog, drafts: [Draft]) -> TextSize {
-  proved require are_in(drafts, catalog)
-
-  drafts.sum(draft => draft.size(catalog))
 }

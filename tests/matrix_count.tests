@@ -100,3 +100,10 @@ test "a setting that the axes determine becomes one, if that keeps an odd job ap
   odd = job("lint=true shell=zsh")
   expect jobmatrix.plan(grid + [odd], matrices: :fewest).map(one => one.include) == [[odd]]
 }
+
+test "the matrices that are joined are those that it costs the least to join" {
+  lint = job("lint=true")
+  matrices = jobmatrix.plan(wheels() + [lint], matrices: :at_most(3))
+  expect matrices.has(jobmatrix.plan([lint])[0])
+  expect checked_text(wheels() + [lint], :at_most(3)).size <= 360
+}

@@ -2,6 +2,7 @@
 // numbers alone. Each kind is numbered in sorted order.
 
 import ../model/canonical { Job, Setting }
+import ../model/lookalikes
 import ../model/matrix { Value }
 import ../model/yaml
 import ./axis_rules
@@ -203,6 +204,12 @@ pub fn Catalog.could_confuse(self, settings: [SettingId], axis: [SettingId]) -> 
 
   named = settings.filter(id => @name_of(id) == name)
   not named.is_empty() and axis_rules.could_confuse(@values(named), @values(axis))
+}
+
+pub fn Catalog.is_expression(self, id: SettingId) -> Bool {
+  proved require @has_setting(id)
+
+  lookalikes.is_expression(@setting(id).value())
 }
 
 // Takes settings with one name, and returns those that have a lookalike among the others.

@@ -96,7 +96,7 @@ fn by_one_name(
 
 // Groups the items whose keys are equal, in the order that the keys first appear. Unlike
 // `group_by`, it takes the keys as data, so a proof can follow it whatever made them.
-fn grouped<T: Copy + Equal, K: Key + Copy>(items: [T], keys: [K]) -> List<List<T>> {
+pub fn grouped<T: Copy + Equal, K: Key + Copy>(items: [T], keys: [K]) -> List<List<T>> {
   proved require keys.size == items.size
   claim every group in result {
     every item in group { items.has(item) }

@@ -5,6 +5,7 @@ import ./draft { Draft, are_in, shorter }
 import ./fit
 import ./pairing
 import ./pouring
+import ./recutting
 
 // A thorough fit takes many times as long as a quick one, so only the longest matrices get one.
 const max_polished = 16
@@ -14,15 +15,20 @@ pub fn reduce(catalog: Catalog, drafts: [Draft], job_limit: Int, most: Size) -> 
   proved require are_in(drafts, catalog), job_limit >= 1
   claim are_in(result, catalog)
 
+  as_found = squeezed(catalog, drafts, job_limit, most)
+  afresh = squeezed(catalog, recutting.recut(catalog, drafts, job_limit), job_limit, most)
+  polished(catalog, shorter(catalog, as_found, afresh))
+}
+
+// Joining whole matrices is usually cheaper than spreading them, but may use up the best room.
+fn squeezed(catalog: Catalog, drafts: [Draft], job_limit: Int, most: Size) -> List<Draft> {
+  proved require are_in(drafts, catalog), job_limit >= 1
+  claim are_in(result, catalog)
+
+  poured = pouring.pour(catalog, drafts, job_limit, most)
   paired = pairing.join(catalog, drafts, job_limit, most)
-  polished(
-    catalog,
-    shorter(
-      catalog,
-      pouring.pour(catalog, paired, job_limit, most),
-      pouring.pour(catalog, drafts, job_limit, most),
-    ),
-  )
+  if paired.size == drafts.size { return poured }
+  shorter(catalog, poured, pouring.pour(catalog, paired, job_limit, most))
 }
 
 fn polished(catalog: Catalog, take drafts: List<Draft>) -> List<Draft> {
@@ -30,11 +36,6 @@ fn polished(catalog: Catalog, take drafts: List<Draft>) -> List<Draft> {
   claim are_in(result, catalog)
 
   drafts.sort_by(draft => -draft.size(catalog))
-  for i in 0..min(drafts.size, max_polished) {
-    invariant are_in(drafts, catalog) and drafts.size == (old drafts).size
-
-    drafts[i] = fit.polish(catalog, drafts[i])
-  }
-
-  drafts
+  longest = drafts.first_items(max_polished)
+  longest.map(draft => fit.polish(catalog, draft)) + drafts[longest.size..]
 }

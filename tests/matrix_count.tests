@@ -1,5 +1,5 @@
 // Tries the choice of how many matrices there may be.
-import jobmatrix { Problem, Settings }
+import jobmatrix { MatrixCount, Problem, Settings }
 import ./answers { checked_text }
 import ../model/samples { all_as_seen, as_run, grids, in_upper_case, job, jobs, numbers }
 
@@ -106,4 +106,31 @@ test "the matrices that are joined are those that it costs the least to join" {
   matrices = jobmatrix.plan(wheels() + [lint], matrices: :at_most(3))
   expect matrices.has(jobmatrix.plan([lint])[0])
   expect checked_text(wheels() + [lint], :at_most(3)).size <= 360
+}
+
+// These 3,000 jobs need 12 matrices, with little room to spare.
+fn large_grid() -> List<Settings> {
+  grids(["{numbers("a", 20)} {numbers("b", 30)} {numbers("c", 5)}"])
+}
+
+fn plain_count(wanted: [Settings], count: MatrixCount) -> Int {
+  jobmatrix.plan(wanted, matrices: count).count(one => one.axes.is_empty())
+}
+
+test "an expression in a large grid costs no more than one matrix its axes" {
+  var wanted = large_grid() + grids(["a=20 {numbers("b", 12)} {numbers("c", 5)}"])
+  for edit each in wanted {
+    if each["c"] == :int(0) { each["c"] = :text(`${{ vars.c }}`) }
+  }
+
+  expect jobmatrix.plan(wanted).size > 12
+  expect plain_count(wanted, :fewest) <= 1
+  expect checked_text(wanted, :fewest).size <= 12_000
+}
+
+// Their matrix also has to list 184 jobs of the grid. A plain list has 79,255 bytes.
+test "odd jobs that can't stand beside a large grid are kept together" {
+  odd = List.filled_by(20, i => job("check{i}=true")) + jobs(["A=1 b=1 c=1", "a=true b=1 c=1"])
+  expect plain_count(large_grid() + odd, :fewest) == 1
+  expect checked_text(large_grid() + odd, :fewest).size <= 12_000
 }

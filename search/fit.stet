@@ -53,7 +53,9 @@ pub fn again(catalog: Catalog, jobs: [JobId], earlier: [Draft]) -> Draft {
   claim result.is_in(catalog)
 
   guess = axes.guess(catalog, jobs)
-  var trials = Set.of([guess.sorted(), axes.widened(catalog, jobs, guess).sorted()])
+  clear = guess.filter(name => layout.lookalikes(catalog, jobs, [name]).is_empty())
+  var trials =
+    Set.of([guess, clear, axes.widened(catalog, jobs, guess)].map(names => names.sorted()))
   var best = Draft { listed: jobs }
   for draft in earlier {
     invariant best.is_in(catalog)

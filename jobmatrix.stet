@@ -27,14 +27,17 @@ pub type Unwritable = yaml.Unwritable
 // The most jobs that GitHub Actions runs from one matrix.
 pub const default_job_limit = 256
 
-// Returns the YAML for `plan(jobs, job_limit, matrices)`, with one document for each matrix.
+// Returns the YAML for `plan(jobs, job_limit, matrices, axes)`, with one document for each matrix.
 export fn write(
   jobs: [Settings],
   job_limit: Int = default_job_limit,
   matrices: MatrixCount = :unlimited,
+  axes: [Text] = [],
 ) -> Text fails Problem {
   claim if faults.has_problem(jobs, job_limit) {
     fails problem and faults.is_first_problem(problem, jobs, job_limit)
+  } else if faults.has_axis_problem(jobs, axes) {
+    fails problem and faults.is_first_axis_problem(problem, jobs, axes)
   } else if matrices is :at_most(most) and most < fewest_matrices(jobs, job_limit) {
     fails problem and problem == :too_few_matrices(fewest_matrices(jobs, job_limit))
   } else {
@@ -42,21 +45,27 @@ export fn write(
   }
 
   // The text reads back as plan's matrices, so what's claimed of those is true of the text.
-  claim if succeeds { reading.says(result, plan(jobs, job_limit, matrices)) }
-  claim if succeeds { result == yaml.documents(plan(jobs, job_limit, matrices)) }
+  claim if succeeds { reading.says(result, plan(jobs, job_limit, matrices, axes)) }
+  claim if succeeds {
+    result == yaml.documents(plan(jobs, job_limit, matrices, axes))
+  }
 
-  yaml.documents(plan(jobs, job_limit, matrices))
+  yaml.documents(plan(jobs, job_limit, matrices, axes))
 }
 
 // Returns matrices that together give each of the jobs once, and no others. None of them gives more
-// than `job_limit` jobs, and there are no more of them than `matrices` allows.
+// than `job_limit` jobs, and there are no more of them than `matrices` allows. If `axes` has
+// any names, each matrix has exactly those axes, in that order, or none.
 export fn plan(
   jobs: [Settings],
   job_limit: Int = default_job_limit,
   matrices: MatrixCount = :unlimited,
+  axes: [Text] = [],
 ) -> List<Matrix> fails Problem {
   claim if faults.has_problem(jobs, job_limit) {
     fails problem and faults.is_first_problem(problem, jobs, job_limit)
+  } else if faults.has_axis_problem(jobs, axes) {
+    fails problem and faults.is_first_axis_problem(problem, jobs, axes)
   } else if matrices is :at_most(most) and most < fewest_matrices(jobs, job_limit) {
     fails problem and problem == :too_few_matrices(fewest_matrices(jobs, job_limit))
   } else {
@@ -65,6 +74,10 @@ export fn plan(
 
   claim if succeeds and matrices is :at_most(most) { result.size <= most }
   claim if succeeds and matrices is :fewest { result.size <= fewest_matrices(jobs, job_limit) }
+  claim if succeeds {
+    every one in result { choices.follows(one, axes) }
+  }
+
   claim if succeeds {
     every one in result {
       if one.expand() returns given { 1 <= given.size <= job_limit }
@@ -100,23 +113,27 @@ export fn plan(
   claim if succeeds {
     yaml.documents(result).size
       <= yaml.documents(
-        listing.plain_list(canonical.to_jobs(canonical.distinct_jobs(jobs)), job_limit)
+        listing.plain_list(
+          choices.in_order(canonical.to_jobs(canonical.distinct_jobs(jobs)), axes),
+          job_limit,
+        )
       ).size
   }
 
   if faults.first_problem(jobs, job_limit) is some(problem) { fail problem }
+  if faults.first_axis_problem(jobs, axes) is some(problem) { fail problem }
 
   forms = canonical.distinct_jobs(jobs)
   fewest = forms.size.ceil_div(job_limit)
   most = matrices.most(fewest)
   if most < fewest { fail Problem.too_few_matrices(fewest) }
 
-  wanted = canonical.to_jobs(forms)
+  wanted = choices.in_order(canonical.to_jobs(forms), axes)
   proof canonical.each_comes_back(forms, jobs, wanted)
   proposal = search.propose(forms, job_limit)
-  var chosen = listing.choose(proposal.matrices(), wanted, job_limit)
+  var chosen = listing.choose(proposal.matrices(), wanted, job_limit, axes: axes)
   if chosen.size > most {
-    chosen = listing.choose(proposal.reduced_to(most), wanted, job_limit, most)
+    chosen = listing.choose(proposal.reduced_to(most), wanted, job_limit, most, axes)
   }
 
   proof if matrix.expand_all(chosen) returns found { verify.counts_agree(found, wanted, jobs) }

@@ -1,4 +1,4 @@
-// Why a list of jobs may be refused. A service would misread a faulty job however it was written.
+// Why a call may be refused. A service would misread a faulty job however it was written.
 
 import ./lookalikes
 import ./matrix { Settings, Value }
@@ -19,6 +19,10 @@ pub type Problem =
   | number_too_large(Int)
   // The jobs don't fit in the matrices that were allowed. They need at least this many.
   | too_few_matrices(Int)
+  // The axis at this index is "include" or "exclude", or repeats an earlier one, in any case.
+  | bad_axis(Int)
+  // There are jobs, and none has the name of the axis at this index, in exactly that spelling.
+  | unknown_axis(Int)
 
 pub Problem is Shown {
   fn text(self) -> Text {
@@ -30,6 +34,8 @@ pub Problem is Shown {
       :number_too_large(index) =>
         "the job at index {index} has a number above 2^53 or below -2^53, so give it as a text"
       :too_few_matrices(fewest) => "the number of matrices has to be at least {fewest}"
+      :bad_axis(index) => "the axis at index {index} is include or exclude, or repeats another"
+      :unknown_axis(index) => "no job has the name of the axis at index {index}"
     }
   }
 }
@@ -54,6 +60,23 @@ pub fn first_problem(jobs: [Settings], job_limit: Int) -> Problem? {
   none
 }
 
+pub fn first_axis_problem(jobs: [Settings], axes: [Text]) -> Problem? {
+  claim (result is not none) == has_axis_problem(jobs, axes)
+  claim if result is some(problem) { is_first_axis_problem(problem, jobs, axes) }
+
+  if axes.is_empty() { return none }
+
+  var taken = Set.of([lookalikes.caseless("exclude"), lookalikes.caseless("include")])
+  for index, name in axes {
+    invariant every i in 0..index { not is_faulty_axis(jobs, axes, i) }
+
+    if not taken.add(lookalikes.caseless(name)) { return :bad_axis(index) }
+    if not jobs.is_empty() and not jobs.any(job => job.has(name)) { return :unknown_axis(index) }
+  }
+
+  none
+}
+
 fn is_too_large(value: Value) -> Bool {
   value is :int(number) and not (-max_exact_number <= number <= max_exact_number)
 }
@@ -69,7 +92,7 @@ pub spec fn is_first_problem(problem: Problem, jobs: [Settings], job_limit: Int)
   if job_limit < 1 { return problem == :limit_too_low(job_limit) }
 
   match problem {
-    :limit_too_low(_) | :too_few_matrices(_) => false
+    :limit_too_low(_) | :too_few_matrices(_) | :bad_axis(_) | :unknown_axis(_) => false
     :empty_job(i) => is_first_faulty(jobs, i) and jobs[i].is_empty()
     :names_alike(i) => is_first_faulty(jobs, i) and has_names_alike(jobs[i])
     :expression_in_name(i) =>
@@ -109,6 +132,37 @@ spec fn is_first_faulty(jobs: [Settings], index: Int) -> Bool {
     and is_faulty(jobs[index])
     and every i in 0..index { not is_faulty(jobs[i]) }
 }
+
+pub spec fn has_axis_problem(jobs: [Settings], axes: [Text]) -> Bool {
+  any i in 0..axes.size { is_faulty_axis(jobs, axes, i) }
+}
+
+// It's about the first faulty axis, which only counts as unknown if it isn't bad.
+pub spec fn is_first_axis_problem(problem: Problem, jobs: [Settings], axes: [Text]) -> Bool {
+  (problem is :bad_axis(i) and is_first_faulty_axis(jobs, axes, i) and is_bad_axis(axes, i))
+    or (problem is :unknown_axis(j)
+      and is_first_faulty_axis(jobs, axes, j)
+      and not is_bad_axis(axes, j))
+}
+
+spec fn is_first_faulty_axis(jobs: [Settings], axes: [Text], index: Int) -> Bool {
+  is_faulty_axis(jobs, axes, index) and every i in 0..index { not is_faulty_axis(jobs, axes, i) }
+}
+
+spec fn is_faulty_axis(jobs: [Settings], axes: [Text], index: Int) -> Bool {
+  0 <= index < axes.size
+    and (is_bad_axis(axes, index)
+      or (jobs.size > 0 and every job in jobs { not job.has(axes[index]) }))
+}
+
+spec fn is_bad_axis(axes: [Text], index: Int) -> Bool {
+  0 <= index < axes.size
+    and (is_in_any_case(axes[index], "exclude")
+      or is_in_any_case(axes[index], "include")
+      or any i in 0..index { is_in_any_case(axes[index], axes[i]) })
+}
+
+spec fn is_in_any_case(a: Str, b: Str) -> Bool { a == b or lookalikes.differ_only_in_case(a, b) }
 
 // Reordering a job's settings can't make it faulty.
 pub proof fn order_is_no_fault(reordered: Settings, jobs: [Settings]) {

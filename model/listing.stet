@@ -1,23 +1,26 @@
 // The plain way to write jobs, with no axes. It's proved right, so it can stand in for an answer of
 // the search that's wrong or longer.
 
+import ./choices
 import ./lookalikes
 import ./matrix { Matrix, Settings, combinations, expand_all, has_no_repeats }
 import ./verify
 import ./yaml
 
-// Returns the proposed matrices if they pass the check, are at most `most` and are no longer than a
-// plain list of the jobs. Otherwise it returns that list.
+// Returns the proposed matrices if they pass the check, are as the caller chose, and are no longer
+// than a plain list of the jobs. Otherwise it returns that list.
 pub fn choose(
   take proposed: List<Matrix>,
   wanted: [Settings],
   job_limit: Int,
   most: Int = Int.max_value(),
+  axes: [Text] = [],
 ) -> List<Matrix> {
   require job_limit >= 1, most >= wanted.size.ceil_div(job_limit)
   proved require has_no_repeats(wanted), every job in wanted { not job.is_empty() }
+  proved require axes.is_empty() or every job in wanted { choices.is_in_order(job, axes) }
 
-  claim result.size <= most
+  claim result.size <= most, every matrix in result { choices.follows(matrix, axes) }
   claim every matrix in result {
     if matrix.expand() returns found { 1 <= found.size <= job_limit }
   }
@@ -35,7 +38,9 @@ pub fn choose(
   claim if expand_all(result) returns found { verify.is_each_once(found, wanted) }
   claim yaml.documents(result).size <= yaml.documents(plain_list(wanted, job_limit)).size
 
-  is_right = proposed.size <= most and verify.is_exact(proposed, wanted, job_limit)
+  is_right = proposed.size <= most
+    and proposed.all(matrix => choices.is_followed(matrix, axes))
+    and verify.is_exact(proposed, wanted, job_limit)
   plain = plain_list(wanted, job_limit)
   if is_right and yaml.documents(proposed).size <= yaml.documents(plain).size { return proposed }
   plain

@@ -28,6 +28,28 @@ test "a proposal with too many matrices gives way to a plain list" {
   expect choose(proposed, wanted, 256, most: 1) == [Matrix { include: wanted }]
 }
 
+test "a proposal with other axes, or names in another order, gives way to a plain list" {
+  right = Matrix {
+    axes: axes("b=1,2,3 a=1,2,3"),
+    exclude: [job("b=1 a=1")],
+    include: [job("b=2 a=2 x=1 y=1")],
+  }
+
+  wanted = right.expand()
+  expect choose([right], wanted, 256, axes: ["b", "a"]) == [right]
+
+  wrong = each(
+    Matrix { ..right, axes: axes("a=1,2,3 b=1,2,3") },
+    Matrix { ..right, exclude: [job("a=1 b=1")] },
+    Matrix { ..right, include: [job("b=2 x=1 a=2 y=1")] },
+    Matrix { ..right, include: [job("b=2 a=2 y=1 x=1")] },
+  )
+
+  expect choose([wrong], wanted, 256, axes: ["b", "a"]) == [Matrix { include: wanted }]
+  expect choose([right], wanted, 256, axes: each(["b"], ["b", "a", "x"]))
+    == [Matrix { include: wanted }]
+}
+
 test "a proposal that a service could misread gives way to a plain list" {
   misread = Matrix { axes: axes("a=x,X,y b=1,2,3"), exclude: [job("a=x b=1")] }
   expect choose([misread], misread.expand(), 256) == [Matrix { include: misread.expand() }]

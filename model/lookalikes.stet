@@ -183,4 +183,4 @@ fn names_in(entries: [Settings]) -> Set<Text> {
   names
 }
 
-fn caseless(text: Str) -> Text { unicode.fold_full(unicode.upper(text)) }
+pub fn caseless(text: Str) -> Text { unicode.fold_full(unicode.upper(text)) }

@@ -130,7 +130,7 @@ export fn plan(
 
   wanted = choices.in_order(canonical.to_jobs(forms), axes)
   proof canonical.each_comes_back(forms, jobs, wanted)
-  proposal = search.propose(forms, job_limit)
+  proposal = search.propose(forms, job_limit, axes)
   var chosen = listing.choose(proposal.matrices(), wanted, job_limit, axes: axes)
   if chosen.size > most {
     chosen = listing.choose(proposal.reduced_to(most), wanted, job_limit, most, axes)

@@ -5,9 +5,11 @@ import ./catalog { Catalog, JobId, NameId }
 // Jobs in numbered groups, where those in a group agree on some settings.
 data Grouping { group_of: List<Int>, count: Int }
 
+// Returns the likeliest axes, or those that the caller named.
 pub fn guess(catalog: Catalog, jobs: [JobId]) -> List<NameId> {
   proved require catalog.has_jobs(jobs)
 
+  if catalog.has_named_axes() { return catalog.named_ids }
   independent(catalog, jobs, candidates(catalog, jobs))
 }
 

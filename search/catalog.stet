@@ -43,13 +43,16 @@ pub type Catalog {
   // Most lists have neither of these, and so take no time over them.
   has_two_spellings: Bool,
   pub readonly has_lookalike_values: Bool,
+  // The axes that the caller named, if any, and their numbers in the same order.
+  pub readonly named_axes: List<Text>,
+  pub readonly named_ids: List<NameId>,
 }
   claim every job in @jobs {
     every id in job { 0 <= id < @items.size }
   }
   claim every item in @items { 0 <= item.name < @names.size }
 
-pub fn Catalog.new(jobs: [Job]) -> Catalog {
+pub fn Catalog.new(jobs: [Job], named_axes: [Text] = []) -> Catalog {
   settings = distinct_settings(jobs)
   by_name = settings.chunks_by(setting => copy setting.name)
   var spelling_groups = Map<Text, ()>(), section_names = Set<NameId>()
@@ -92,6 +95,8 @@ pub fn Catalog.new(jobs: [Job]) -> Catalog {
     jobs: jobs.map(job => job.map(setting => ids[setting])),
     has_two_spellings: spelling_groups.size < names.size,
     has_lookalike_values: names.any(name => name.has_lookalikes),
+    named_axes,
+    named_ids: named_axes.filter_map(axis => by_name.find_where(run => run[0].name == axis)),
     names,
     items,
     section_names,
@@ -141,6 +146,8 @@ pub spec fn Catalog.all_have(self, jobs: [JobId], names: [NameId]) -> Bool {
     @has_job(job) and every name in names { @lookup(job, name) is not none }
   }
 }
+
+pub fn Catalog.has_named_axes(self) -> Bool { not @named_axes.is_empty() }
 
 pub fn Catalog.all_jobs(self) -> List<JobId> {
   claim @has_jobs(result)

@@ -1,9 +1,13 @@
 // A matrix that the search is considering, in the catalog's numbers.
 
 import ../model/canonical
+import ../model/choices
 import ../model/matrix { Matrix, Settings }
 import ../model/yaml
 import ./catalog { Catalog, Entry, JobId, NameId, SettingId, TextSize }
+
+// A matrix that lacks the axes that the caller named counts this much more, so that it loses a tie.
+const tie_breaker = 1.0 / 65_536.0
 
 pub data Draft {
   // The values of each axis.
@@ -70,6 +74,7 @@ pub fn Draft.size(self, catalog: Catalog) -> TextSize {
   proved require @is_in(catalog)
 
   var size = F64(yaml.document_size) + @axes.sum(values => catalog.axis_size(values))
+  if catalog.has_named_axes() and @axes.is_empty() { size += tie_breaker }
   if not @exclusions.is_empty() { size += F64(yaml.section_size) }
   if not (@extras.is_empty() and @listed.is_empty()) { size += F64(yaml.section_size) }
 
@@ -97,10 +102,16 @@ pub fn Draft.to_matrix(self, catalog: Catalog) -> Matrix {
   proved require @is_in(catalog)
 
   additions = @extras + @listed.map(job => catalog.jobs[job])
+  named = catalog.named_axes
+  var axes = Map.of(@axes, values => { (catalog.setting(values[0]).name, catalog.values(values)) })
+  if catalog.has_named_axes() {
+    axes = Map.of_pairs(axes.into_list().sorted_by(((name, _)) => named.find(name) else named.size))
+  }
+
   Matrix {
-    axes: Map.of(@axes, values => { (catalog.setting(values[0]).name, catalog.values(values)) }),
-    exclude: @exclusions.map(entry => to_settings(catalog, entry)),
-    include: additions.map(entry => to_settings(catalog, entry)),
+    axes,
+    exclude: choices.in_order(@exclusions.map(entry => to_settings(catalog, entry)), named),
+    include: choices.in_order(additions.map(entry => to_settings(catalog, entry)), named),
   }
 }
 

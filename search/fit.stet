@@ -52,11 +52,7 @@ pub fn again(catalog: Catalog, jobs: [JobId], earlier: [Draft]) -> Draft {
   proved require catalog.has_jobs(jobs), are_in(earlier, catalog)
   claim result.is_in(catalog)
 
-  guess = axes.guess(catalog, jobs)
-  clear = guess.filter(name => layout.lookalikes(catalog, jobs, [name]).is_empty())
-  var trials =
-    Set.of([guess, clear, axes.widened(catalog, jobs, guess)].map(names => names.sorted()))
-  var best = Draft { listed: jobs }
+  var best = Draft { listed: jobs }, trials = likely_axes(catalog, jobs)
   for draft in earlier {
     invariant best.is_in(catalog)
 
@@ -78,6 +74,17 @@ pub fn again(catalog: Catalog, jobs: [JobId], earlier: [Draft]) -> Draft {
   best
 }
 
+// Returns the guess, and variations that may get around lookalikes and odd jobs. Each is sorted.
+fn likely_axes(catalog: Catalog, jobs: [JobId]) -> Set<List<NameId>> {
+  proved require catalog.has_jobs(jobs)
+
+  guess = axes.guess(catalog, jobs).sorted()
+  if catalog.has_named_axes() { return Set.of([guess]) }
+
+  clear = guess.filter(name => layout.lookalikes(catalog, jobs, [name]).is_empty())
+  Set.of([guess, clear, axes.widened(catalog, jobs, guess).sorted()])
+}
+
 // Returns the draft, or a shorter one for the same jobs.
 pub fn polish(catalog: Catalog, take draft: Draft) -> Draft {
   proved require draft.is_in(catalog)
@@ -91,7 +98,7 @@ pub fn polish(catalog: Catalog, take draft: Draft) -> Draft {
 
 // Returns a matrix with these axes, or else a plain list if that's as short. Lookalikes that an
 // entry would name are usually best split up. Where that may not be done, `lists_lookalikes` also
-// tries taking them off the axes.
+// tries taking them off the axes. That's always tried if the caller named the axes.
 pub fn on_axes(
   catalog: Catalog,
   jobs: [JobId],
@@ -103,7 +110,7 @@ pub fn on_axes(
   claim result.is_in(catalog), catalog.all_have(result.combined, names)
 
   var best = Draft { listed: jobs }, combinable = layout.combinable(catalog, jobs, names)
-  if lists_lookalikes {
+  if lists_lookalikes or catalog.has_named_axes() {
     lookalikes = layout.lookalikes(catalog, jobs, names)
     clear = combinable.filter(job => not catalog.jobs[job].any(id => lookalikes.has(id)))
     if clear.size < combinable.size {
@@ -152,6 +159,8 @@ fn better_axes(
   lists_lookalikes: Bool,
 ) -> List<NameId> {
   proved require catalog.has_jobs(jobs)
+
+  if catalog.has_named_axes() { return first_axes }
 
   var names = copy first_axes
   var best = on_axes(catalog, jobs, names, lists_lookalikes: lists_lookalikes)

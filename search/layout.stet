@@ -70,10 +70,11 @@ pub fn lay_out(catalog: Catalog, jobs: [JobId], axes: [NameId], combined: [JobId
       catalog.has_column(each) and (each.values.size == 1 or axes.has(each.name))
     }
 
-    // A setting that all of the combinations share reads best as an axis with one value.
+    // A setting that all of the combinations share reads best as an axis with one value, unless the
+    // caller named the axes.
     is_shared = column.values.size == 1 and column.job_count == combined.size
     is_safe = not barred.has(column.name) and not catalog.could_confuse(in_listed, column.values)
-    if axes.has(column.name) or (is_shared and is_safe) {
+    if axes.has(column.name) or (is_shared and is_safe and not catalog.has_named_axes()) {
       on_axes.push(column)
     } else {
       determined.push(column)

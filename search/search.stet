@@ -21,10 +21,10 @@ type Levels = Int where 0 <= it <= max_levels
 pub type Proposal { catalog: Catalog, drafts: List<Draft>, job_limit: Int }
   claim are_in(@drafts, @catalog) and @job_limit >= 1
 
-pub fn propose(wanted: [Job], job_limit: Int) -> Proposal {
+pub fn propose(wanted: [Job], job_limit: Int, named_axes: [Text] = []) -> Proposal {
   require job_limit >= 1
 
-  catalog = Catalog(wanted)
+  catalog = Catalog(wanted, named_axes)
   if wanted.is_empty() { return Proposal { catalog, drafts: [], job_limit } }
 
   drafts = arrange(catalog, catalog.all_jobs(), job_limit, max_levels)

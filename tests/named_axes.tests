@@ -57,3 +57,74 @@ test "an expression on an axis that entries would name leaves a plain list" {
   expect text.size == 795 and text.starts_with("matrix:\n  include:\n")
   expect text.contains(`{os: macos-14, node: 22, db: pg}`)
 }
+
+test "a job that lacks the axes gets a matrix without them" {
+  text = checked_text(with_lint(), :unlimited, ["os", "node"])
+  expect text.size == 82
+    and text.lines() == [
+      "matrix:",
+      "  include:",
+      `    - {lint: true}`,
+      "---",
+      "matrix:",
+      "  os: [linux, mac]",
+      "  node: [20]",
+    ]
+}
+
+test "the axes and the names in each entry are in the caller's order" {
+  var builds = grids([
+    "os=linux node=20,22,24 database=postgres,sqlite shell=bash",
+    "os=macos node=20,22,24 database=sqlite shell=bash",
+    "os=windows node=20,22,24 database=postgres,sqlite shell=pwsh",
+  ])
+
+  for edit build in builds {
+    if build["os"] == :text("linux") and build["node"] == :int(24) {
+      build["coverage"] = :bool(true)
+    }
+  }
+
+  text = checked_text(builds, :unlimited, ["os", "node", "database"])
+  expect text.size <= 247
+    and text.lines() == [
+      "matrix:",
+      "  os: [linux, macos, windows]",
+      "  node: [20, 22, 24]",
+      "  database: [postgres, sqlite]",
+      "  exclude:",
+      `    - {os: macos, database: postgres}`,
+      "  include:",
+      `    - {shell: bash}`,
+      `    - {os: linux, node: 24, coverage: true}`,
+      `    - {os: windows, shell: pwsh}`,
+    ]
+}
+
+fn rust_builds() -> List<Settings> {
+  grids([
+    "rust=beta,nightly,stable target=aarch64-apple-darwin os=macos-14",
+    "rust=beta,nightly,stable target=x86_64-apple-darwin os=macos-13",
+    "rust=beta,nightly,stable target=x86_64-pc-windows-msvc os=windows-latest",
+    "rust=beta,nightly,stable target=aarch64-unknown-linux-gnu os=ubuntu-latest",
+    "rust=beta,nightly,stable,1.70 target=x86_64-unknown-linux-gnu os=ubuntu-latest",
+  ])
+}
+
+test "the axes are as named, even if one determines another or jobs agree on all of them" {
+  (names, size) = each(("target rust", 450), ("os rust", 800), ("os target rust", 900))
+  axes = names.words().map(name => "{name}")
+  expect jobmatrix.plan(rust_builds(), 256, :at_most(1), axes).map(one => one.axes.keys()) == [axes]
+  expect checked_text(rust_builds(), :at_most(1), axes).size <= size
+}
+
+test "a setting that every job has is no axis unless it's named" {
+  wanted = grids(["os=linux,mac,windows node=20 shell=bash"])
+  expect checked_text(wanted, :unlimited, ["os", "node"])
+    == "matrix:\n  os: [linux, mac, windows]\n  node: [20]\n  include:\n    - \{shell: bash}\n"
+}
+
+test "jobs that spell an axis in another case go without axes" {
+  wanted = grids(["os=linux,mac node=20,22"]) + [job("OS=windows node=20")]
+  expect jobmatrix.plan(wanted, axes: ["os", "node"]).map(one => one.axes.size) == [0, 2]
+}

@@ -5,6 +5,7 @@ import random
 import unicode
 import ./answers { text_of }
 import ../model/canonical
+import ../model/faults
 import ../model/samples { chains, shuffled }
 import ../model/verify
 import ../search/search
@@ -102,40 +103,72 @@ fn random_settings(edit rng: random.Rng, names: [Str], draws: Int) -> Settings {
   settings
 }
 
+// Tries the jobs without naming the axes, and then with a few of their names.
 fn expect_rules(jobs: [Settings], limit: Int, seed: u64) {
-  unlimited = expect_rules_with(jobs, limit, :unlimited, seed)
+  expect_rules_on(jobs, limit, [], seed)
 
-  // This is any number from the fewest up to the one that the search likes.
+  var rng = random.new(seed), names = Set.of(jobs.flat_map(job => job.keys())).into_list()
+  rng.shuffle(edit names)
+  names.truncate(1 + rng.below(4))
+  if faults.first_axis_problem(jobs, names) is none { expect_rules_on(jobs, limit, names, seed) }
+}
+
+// Tries them with as many matrices as the search likes, and then with a limit on those.
+fn expect_rules_on(jobs: [Settings], limit: Int, axes: [Text], seed: u64) {
+  unlimited = checked_plan(jobs, limit, :unlimited, axes, seed)
   fewest = canonical.distinct_jobs(jobs).size.ceil_div(limit)
   var rng = random.new(seed)
   most = fewest + rng.below(unlimited.size - fewest + 1)
-  limited = expect_rules_with(jobs, limit, :at_most(most), seed)
+  limited = checked_plan(jobs, limit, :at_most(most), axes, seed)
   expect limited.size <= most
   if most == unlimited.size { expect text_of(limited) == text_of(unlimited) }
-  expect jobmatrix.plan(jobs, limit, :at_most(fewest - 1)) fails :too_few_matrices(count)
+  expect jobmatrix.plan(jobs, limit, :at_most(fewest - 1), axes) fails :too_few_matrices(count)
     and count == fewest
 
   // `plan` would replace a wrong answer with a plain list, so this is where a bug in the search
   // shows.
-  proposal = search.propose(canonical.distinct_jobs(jobs), limit)
-  expect verify.is_exact(proposal.matrices(), jobs, limit)
+  proposal = search.propose(canonical.distinct_jobs(jobs), limit, axes)
   reduced = proposal.reduced_to(fewest)
-  expect reduced.size == fewest and verify.is_exact(reduced, jobs, limit)
+  expect reduced.size == fewest
+  for matrices in [proposal.matrices(), reduced] {
+    expect verify.is_exact(matrices, jobs, limit)
+    for matrix in matrices { expect_axes(matrix, axes) }
+  }
 }
 
-// Returns the matrices.
-fn expect_rules_with(jobs: [Settings], limit: Int, count: MatrixCount, seed: u64) -> List<Matrix> {
-  matrices = jobmatrix.plan(jobs, limit, count)
+fn checked_plan(
+  jobs: [Settings],
+  limit: Int,
+  count: MatrixCount,
+  axes: [Text],
+  seed: u64,
+) -> List<Matrix> {
+  matrices = jobmatrix.plan(jobs, limit, count, axes)
   run = matrices.flat_map(matrix => matrix.expand())
   expect jobs.all(job => run.count(other => other == job) == 1)
   expect run.all(job => jobs.has(job))
   expect matrices.all(matrix => 1 <= matrix.expand().size <= limit)
   expect matrices.all(matrix => combination_count(matrix) <= 32 * matrix.expand().size)
+  for matrix in matrices { expect_axes(matrix, axes) }
 
-  text = jobmatrix.write(shuffled(jobs, seed), limit, count)
+  text = jobmatrix.write(shuffled(jobs, seed), limit, count, axes)
   expect text == text_of(matrices)
   expect text.size <= plain_list(run, limit).size
   matrices
+}
+
+fn expect_axes(matrix: Matrix, axes: [Text]) {
+  if axes.is_empty() { return }
+
+  expect matrix.axes.is_empty() or matrix.axes.keys() == axes
+  for name, values in matrix.axes {
+    expect values.map(value => canonical.Setting(name, value)).is_sorted()
+  }
+
+  for entry in matrix.exclude + matrix.include {
+    others = entry.keys().filter(name => not axes.has(name))
+    expect entry.keys() == axes.filter(name => entry.has(name)) + others.sorted()
+  }
 }
 
 fn plain_list(jobs: [Settings], limit: Int) -> Text {

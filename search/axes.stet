@@ -13,6 +13,15 @@ pub fn guess(catalog: Catalog, jobs: [JobId]) -> List<NameId> {
   independent(catalog, jobs, candidates(catalog, jobs))
 }
 
+// Returns the names that it takes to tell the jobs apart, beyond those that the caller named.
+pub fn unnamed(catalog: Catalog, jobs: [JobId]) -> List<NameId> {
+  proved require catalog.has_jobs(jobs)
+
+  named = catalog.named_ids
+  others = candidates(catalog, jobs).filter(name => not named.has(name))
+  independent(catalog, jobs, others, beside: named).filter(name => not named.has(name))
+}
+
 // A job that lacks some axes would go into each combination that agrees with it on the rest. So if
 // there's one, this adds the names that every job has, which may keep it apart.
 pub fn widened(catalog: Catalog, jobs: [JobId], names: [NameId]) -> List<NameId> {

@@ -1,6 +1,7 @@
 // Suggests ways to divide jobs among several matrices.
 
-import ./catalog { Catalog, JobId, NameId, SettingId }
+import ./axes { unnamed }
+import ./catalog { Catalog, Entry, JobId, NameId, SettingId }
 import ./draft { Draft }
 
 // Groups of jobs that hold each job once.
@@ -26,6 +27,7 @@ pub fn suggest(
   prove is_in(by_names, catalog)
   var found: List<Partition> = [[whole.combined, whole.listed], by_names]
   found.append(each_against_the_rest(by_names))
+  if catalog.has_named_axes() { found.append(into_layers(catalog, jobs)) }
   prove are_in(found, catalog)
   if jobs.size > job_limit { found.push(cut_up(jobs, job_limit)) }
   prove if jobs.size > job_limit { is_divided(found[found.size - 1]) }
@@ -61,6 +63,29 @@ pub fn cut_up(jobs: [JobId], job_limit: Int) -> Partition {
   claim if jobs.size > job_limit { is_divided(result) }
 
   jobs.chunks(job_limit).map(part => part.list())
+}
+
+// Jobs that agree on all of the named axes can only be combinations in different matrices, and it
+// may take several other names at once to part them. So this divides the jobs by all of those, and
+// also deals out those that agree in turn. The jobs that lack a named axis are a group of their
+// own.
+fn into_layers(catalog: Catalog, jobs: [JobId]) -> List<Partition> {
+  proved require catalog.has_jobs(jobs)
+  claim are_in(result, catalog)
+
+  others = unnamed(catalog, jobs)
+  var by_others = List<Entry?>(), in_turn = List<Int?>(), seen = Map<Entry, Int>()
+  for done, job in jobs {
+    invariant by_others.size == done and in_turn.size == done
+
+    on_axes = catalog.select(job, catalog.named_ids)
+    has_axes = on_axes.size == catalog.named_ids.size
+    seen.increment(on_axes)
+    by_others.push(if has_axes { catalog.select(job, others) } else { none })
+    in_turn.push(if has_axes { seen[on_axes] } else { none })
+  }
+
+  [grouped(jobs, by_others), grouped(jobs, in_turn)]
 }
 
 // Suggests ways to divide the jobs by their values for one name.

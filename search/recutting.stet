@@ -20,7 +20,8 @@ fn cut(catalog: Catalog, family: [JobId], job_limit: Int) -> List<Draft> {
   proved require catalog.has_jobs(family), job_limit >= 1
   claim are_in(result, catalog)
 
-  names = axes.guess(catalog, family)
+  named = axes.candidates(catalog, family).filter(name => catalog.named_ids.has(name))
+  names = axes.unnamed(catalog, family) + named
   in_order = family.sorted_by(job => catalog.select(job, names))
   partitions.cut_up(in_order, job_limit).map(part => fit.again(catalog, part.sorted(), []))
 }

@@ -128,3 +128,13 @@ test "jobs that spell an axis in another case go without axes" {
   wanted = grids(["os=linux,mac node=20,22"]) + [job("OS=windows node=20")]
   expect jobmatrix.plan(wanted, axes: ["os", "node"]).map(one => one.axes.size) == [0, 2]
 }
+
+test "jobs that differ in several other settings get a matrix for each choice of those" {
+  wanted = grids(["os=linux,mac,windows node=18,20,22 db=my,pg,sqlite arch=arm,x64"])
+  matrices = jobmatrix.plan(wanted, axes: ["os", "node"])
+  expect matrices.size == 6 and matrices.all(one => one.axes.size == 2 and one.include.size == 1)
+
+  // Two keep their axes, and the third lists the rest.
+  expect jobmatrix.plan(wanted, 256, :at_most(3), ["os", "node"]).count(one => one.axes.size == 2)
+    == 2
+}

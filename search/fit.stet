@@ -111,8 +111,7 @@ pub fn on_axes(
 
   var best = Draft { listed: jobs }, combinable = layout.combinable(catalog, jobs, names)
   if lists_lookalikes or catalog.has_named_axes() {
-    lookalikes = layout.lookalikes(catalog, jobs, names)
-    clear = combinable.filter(job => not catalog.jobs[job].any(id => lookalikes.has(id)))
+    clear = layout.without_lookalikes(catalog, jobs, names, combinable)
     if clear.size < combinable.size {
       combined = without_rare(catalog, clear, names, keeps_rare)
       best.improve(catalog, layout.lay_out(catalog, jobs, names, combined))

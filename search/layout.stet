@@ -33,8 +33,22 @@ pub fn combinable(catalog: Catalog, jobs: [JobId], axes: [NameId]) -> List<JobId
   })
 }
 
+// Returns those of the `combined` jobs whose values on the axes have no lookalike in any of the
+// jobs. If all the others are listed, no entry can be misread.
+pub fn without_lookalikes(
+  catalog: Catalog,
+  jobs: [JobId],
+  axes: [NameId],
+  combined: [JobId],
+) -> List<JobId> {
+  proved require catalog.has_jobs(jobs), catalog.all_have(combined, axes)
+  claim catalog.all_have(result, axes)
+
+  found = lookalikes(catalog, jobs, axes)
+  combined.filter(job => not catalog.jobs[job].any(id => found.has(id)))
+}
+
 // Returns those of the jobs' settings on these axes that have a lookalike in another of the jobs.
-// If all the jobs with one of those are listed, no entry can be misread.
 pub fn lookalikes(catalog: Catalog, jobs: [JobId], axes: [NameId]) -> Set<SettingId> {
   proved require catalog.has_jobs(jobs)
 

@@ -7,6 +7,7 @@ import ./axes
 import ./catalog { Catalog, JobId, TextSize }
 import ./draft { Draft, are_in, shorter }
 import ./fit
+import ./last_try
 import ./merging
 import ./partitions
 import ./reducing
@@ -41,7 +42,13 @@ pub fn Proposal.reduced_to(self, most: Size) -> List<Matrix> {
 fn to_matrices(catalog: Catalog, drafts: [Draft]) -> List<Matrix> {
   proved require are_in(drafts, catalog)
 
-  drafts.sorted_by(draft => draft.jobs()).map(draft => draft.to_matrix(catalog))
+  drafts.sorted_by(draft => draft.jobs()).map(draft => {
+    if catalog.has_named_axes() and draft.axes.is_empty() {
+      last_try.with_named_axes(catalog, draft).to_matrix(catalog)
+    } else {
+      draft.to_matrix(catalog)
+    }
+  })
 }
 
 fn arrange(catalog: Catalog, jobs: [JobId], job_limit: Int, levels: Levels) -> List<Draft> {

@@ -138,3 +138,8 @@ test "jobs that differ in several other settings get a matrix for each choice of
   expect jobmatrix.plan(wanted, 256, :at_most(3), ["os", "node"]).count(one => one.axes.size == 2)
     == 2
 }
+
+test "a matrix has the axes even where they save only a byte" {
+  expect checked_text(jobs(["a=1 b=1", "a=2 b=2", "a=3 b=3"]), :unlimited, ["b", "a"]).lines()
+    == ["matrix:", "  b: [1]", "  a: [1]", "  include:", `    - {b: 2, a: 2}`, `    - {b: 3, a: 3}`]
+}

@@ -36,7 +36,15 @@ pub fn Proposal.matrices(self) -> List<Matrix> { to_matrices(@catalog, @drafts) 
 
 // Searches on for a way to give the same jobs with no more than this many matrices.
 pub fn Proposal.reduced_to(self, most: Size) -> List<Matrix> {
-  to_matrices(@catalog, reducing.reduce(@catalog, @drafts, @job_limit, most))
+  var best = reducing.reduce(@catalog, @drafts, @job_limit, most)
+
+  // The search is greedy, so it sometimes does better with less room.
+  fewest = @catalog.jobs.size.ceil_div(@job_limit)
+  if fewest < most {
+    best = shorter(@catalog, best, reducing.reduce(@catalog, @drafts, @job_limit, fewest))
+  }
+
+  to_matrices(@catalog, best)
 }
 
 fn to_matrices(catalog: Catalog, drafts: [Draft]) -> List<Matrix> {

@@ -134,3 +134,8 @@ test "odd jobs that can't stand beside a large grid are kept together" {
   expect plain_count(large_grid() + odd, :fewest) == 1
   expect checked_text(large_grid() + odd, :fewest).size <= 12_000
 }
+
+test "allowing one more matrix than the fewest doesn't lengthen the text" {
+  wanted = grids(["db=lite,my,pg node=18,20,22,24 os=linux,mac,win"])
+  expect jobmatrix.write(wanted, 5, :at_most(9)).size <= jobmatrix.write(wanted, 5, :fewest).size
+}

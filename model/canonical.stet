@@ -154,3 +154,36 @@ pub proof fn each_comes_back(forms: [Job], jobs: [Settings], listed: [Settings])
   claim matrix.has_no_repeats(listed)
   claim (every job in jobs { listed.has(job) }), every job in listed { jobs.has(job) }
 }
+
+// A list that has all of the jobs is at least as long as the list of their sorted forms.
+pub proof fn no_more_forms_than_jobs(forms: [Job], jobs: [Settings], found: [Settings]) {
+  require describes_all(forms, jobs), every job in jobs { found.has(job) }
+  claim forms.size <= found.size
+
+  prove every form in forms { 0 <= place_of(form, jobs, found) < found.size }
+  prove every j in 0..forms.size {
+    every i in 0..j {
+      place_of(forms[i], jobs, found) != place_of(forms[j], jobs, found)
+    }
+  } by {
+    places_differ(forms[i], forms[j], jobs, found)
+  }
+
+  pigeonhole_in_range(forms, form => place_of(form, jobs, found), 0, found.size)
+}
+
+// Where `found` has the job that this is the sorted form of, or else -1.
+spec fn place_of(form: [Setting], jobs: [Settings], found: [Settings]) -> Int {
+  index = jobs.find_where(job => describes(form, job)) else return -1
+  found.find(jobs[index]) else -1
+}
+
+proof fn places_differ(a: [Setting], b: [Setting], jobs: [Settings], found: [Settings]) {
+  require a != b, place_of(a, jobs, found) >= 0
+  claim place_of(a, jobs, found) != place_of(b, jobs, found)
+
+  if jobs.find_where(job => describes(a, job)) is some(i)
+      and jobs.find_where(job => describes(b, job)) is some(j) {
+    forms_are_faithful(a, jobs[i], b, jobs[j])
+  }
+}

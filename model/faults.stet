@@ -69,7 +69,14 @@ pub fn first_axis_problem(jobs: [Settings], axes: [Text]) -> Problem? {
   var taken = Set.of([lookalikes.caseless("exclude"), lookalikes.caseless("include")])
   for index, name in axes {
     invariant every i in 0..index { not is_faulty_axis(jobs, axes, i) }
+    invariant every key: Text {
+      taken.has(key)
+        == (key == lookalikes.caseless("exclude")
+          or key == lookalikes.caseless("include")
+          or any i in 0..index { key == lookalikes.caseless(axes[i]) })
+    }
 
+    prove taken.has(lookalikes.caseless(name)) == is_bad_axis(axes, index)
     if not taken.add(lookalikes.caseless(name)) { return :bad_axis(index) }
     if not jobs.is_empty() and not jobs.any(job => job.has(name)) { return :unknown_axis(index) }
   }
@@ -170,4 +177,12 @@ pub proof fn order_is_no_fault(reordered: Settings, jobs: [Settings]) {
   claim not is_faulty(reordered)
 
   if jobs.find(reordered) is some(i) { prove jobs[i] == reordered and not is_faulty(jobs[i]) }
+}
+
+// Two lists of the same jobs have the same names.
+pub proof fn order_spoils_no_axis(a: [Settings], b: [Settings], axes: [Text]) {
+  require (every job in a { b.has(job) }), every job in b { a.has(job) }
+  claim has_axis_problem(a, axes) == has_axis_problem(b, axes)
+
+  prove every i in 0..axes.size { is_faulty_axis(a, axes, i) == is_faulty_axis(b, axes, i) }
 }

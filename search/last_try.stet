@@ -17,11 +17,13 @@ pub fn with_named_axes(catalog: Catalog, take draft: Draft) -> Draft {
   draft.improve(catalog, fit.thoroughly(catalog, jobs, names))
 
   // However sparse the jobs are, one of them or a row of them needs no exclusions.
-  var clear =
-    layout.without_lookalikes(catalog, jobs, names, layout.combinable(catalog, jobs, names))
-  clear.sort_by(job => catalog.jobs[job].size)
-  draft.improve(catalog, layout.lay_out(catalog, jobs, names, clear.first_items(1)))
-  draft.improve(catalog, layout.lay_out(catalog, jobs, names, longest_row(catalog, clear, names)))
+  clear = layout.without_lookalikes(catalog, jobs, names, layout.combinable(catalog, jobs, names))
+  barest_first = clear.map(job => (catalog.jobs[job].size, job)).sorted().map(((_, job)) => job)
+  draft.improve(catalog, layout.lay_out(catalog, jobs, names, barest_first.first_items(1)))
+  draft.improve(
+    catalog,
+    layout.lay_out(catalog, jobs, names, longest_row(catalog, barest_first, names)),
+  )
   draft
 }
 

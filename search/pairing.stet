@@ -33,8 +33,7 @@ pub fn join(catalog: Catalog, take drafts: List<Draft>, job_limit: Int, most: Si
     invariant are_in(drafts, catalog)
     decreases drafts.size
 
-    // This brings together those that are likely to be cheap to join.
-    drafts.sort_by(draft => (draft.axis_names(catalog), draft.jobs()))
+    drafts = by_likeness(catalog, drafts)
     pairs = cheapest_first(catalog, drafts, job_limit, edit costs)
     fewer = join_first(catalog, drafts, pairs, (drafts.size - most).ceil_div(share_per_round))
     if fewer.size >= drafts.size { break }
@@ -42,6 +41,15 @@ pub fn join(catalog: Catalog, take drafts: List<Draft>, job_limit: Int, most: Si
   }
 
   drafts
+}
+
+// Sorts the drafts so that those which are likely to be cheap to join are neighbors.
+fn by_likeness(catalog: Catalog, drafts: [Draft]) -> List<Draft> {
+  proved require are_in(drafts, catalog)
+  claim are_in(result, catalog) and result.size == drafts.size
+
+  keyed = drafts.map(draft => ((draft.axis_names(catalog), draft.jobs()), draft))
+  keyed.sorted_by(((key, _)) => key).map(((_, draft)) => draft)
 }
 
 // Returns pairs of neighbors that are within the limit.

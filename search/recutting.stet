@@ -2,7 +2,7 @@
 // over the others, which matters where a listed job would cost a matrix its axes.
 
 import ./axes
-import ./catalog { Catalog, JobId, SettingId }
+import ./catalog { Catalog, Entry, JobId, SettingId }
 import ./draft { Draft, are_in }
 import ./fit
 import ./partitions { Partition }
@@ -15,15 +15,25 @@ pub fn recut(catalog: Catalog, drafts: [Draft], job_limit: Int) -> List<Draft> {
   families(catalog, drafts).flat_map(family => cut(catalog, family, job_limit))
 }
 
-// Sorts a family along its axes, and cuts it wherever the limit falls.
+// Cuts a family wherever the limit falls.
 fn cut(catalog: Catalog, family: [JobId], job_limit: Int) -> List<Draft> {
   proved require catalog.has_jobs(family), job_limit >= 1
   claim are_in(result, catalog)
 
-  named = axes.candidates(catalog, family).filter(name => catalog.named_ids.has(name))
-  names = axes.unnamed(catalog, family) + named
-  in_order = family.sorted_by(job => catalog.select(job, names))
-  partitions.cut_up(in_order, job_limit).map(part => fit.again(catalog, part.sorted(), []))
+  parts = partitions.cut_up(along_axes(catalog, family), job_limit)
+  parts.map(part => fit.again(catalog, part.sorted(), []))
+}
+
+// Sorts jobs by their axes. The named ones come last, so that neighbors seldom agree on those.
+fn along_axes(catalog: Catalog, jobs: [JobId]) -> List<JobId> {
+  proved require catalog.has_jobs(jobs)
+  claim catalog.has_jobs(result)
+
+  named = axes.candidates(catalog, jobs).filter(name => catalog.named_ids.has(name))
+  names = axes.unnamed(catalog, jobs) + named
+  var keyed = List<(Entry, JobId)>()
+  for job in jobs { keyed.push((catalog.select(job, names), job)) }
+  keyed.sorted().map(((_, job)) => job)
 }
 
 // Groups the jobs that can easily share a matrix. Of the names that the drafts have as axes, those

@@ -31,11 +31,17 @@ fn squeezed(catalog: Catalog, drafts: [Draft], job_limit: Int, most: Size) -> Li
   shorter(catalog, poured, pouring.pour(catalog, paired, job_limit, most))
 }
 
-fn polished(catalog: Catalog, take drafts: List<Draft>) -> List<Draft> {
+fn polished(catalog: Catalog, drafts: [Draft]) -> List<Draft> {
   proved require are_in(drafts, catalog)
   claim are_in(result, catalog)
 
-  drafts.sort_by(draft => -draft.size(catalog))
-  longest = drafts.first_items(max_polished)
-  longest.map(draft => fit.polish(catalog, draft)) + drafts[longest.size..]
+  by_size = drafts.map(draft => (draft.size(catalog), draft)).sorted_by(((size, _)) => -size)
+  var found = List<Draft>()
+  for i, (_, draft) in by_size {
+    invariant are_in(found, catalog)
+
+    found.push(if i < max_polished { fit.polish(catalog, draft) } else { draft })
+  }
+
+  found
 }

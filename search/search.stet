@@ -19,8 +19,8 @@ const max_levels = 16
 type Levels = Int where 0 <= it <= max_levels
 
 // What the search found, with as many matrices as it liked.
-pub type Proposal { catalog: Catalog, drafts: List<Draft>, job_limit: Int }
-  claim are_in(@drafts, @catalog) and @job_limit >= 1
+pub type Proposal { catalog: Catalog, drafts: List<Draft>, job_limit: Int } where job_limit >= 1
+  claim are_in(@drafts, @catalog)
 
 pub fn propose(wanted: [Job], job_limit: Int, named_axes: [Text] = []) -> Proposal {
   require job_limit >= 1

@@ -1,20 +1,28 @@
 """Reads the package's text with PyYAML, and expands it without any of the package's code."""
 
+import contextlib
+import io
 import itertools
 import math
+import pathlib
 import random
+import re
 import unittest
 
 import yaml
-from stet_jobmatrix import Matrix, Problem, Unwritable, Value, to_yaml, write
+from stet_jobmatrix import Matrix, MatrixCount, Problem, Unwritable, Value, plan, to_yaml, write
 
 
 def to_value(plain):
     return {bool: Value.bool, int: Value.int, str: Value.text}[type(plain)](plain)
 
 
-def written(jobs, limit=256):
-    return write([{name: to_value(value) for name, value in job.items()} for job in jobs], limit)
+def to_jobs(jobs):
+    return [{name: to_value(value) for name, value in job.items()} for job in jobs]
+
+
+def written(jobs, limit=256, **choices):
+    return write(to_jobs(jobs), limit, **choices)
 
 
 def strictly_equal(a, b):
@@ -65,9 +73,9 @@ def identity(job):
 
 
 class WriterTest(unittest.TestCase):
-    def check(self, jobs, limit=256):
+    def check(self, jobs, limit=256, **choices):
         """Checks the text for these jobs, and returns its matrices."""
-        text = written(jobs, limit)
+        text = written(jobs, limit, **choices)
         matrices = [document["matrix"] for document in yaml.safe_load_all(text)]
         for equal in (strictly_equal, loosely_equal):
             expanded = [expand(matrix, equal) for matrix in matrices]
@@ -102,7 +110,13 @@ class WriterTest(unittest.TestCase):
                     job["extra"] = job["b"]
                 if rng.random() < 0.03:
                     del job["c"]
-            self.check(jobs, rng.choice([1, 5, 20, 256]))
+            limit = rng.choice([1, 5, 20, 256])
+            self.check(jobs, limit)
+            for names in ([], ["b", "a"]):
+                matrices = self.check(jobs, limit, matrices=MatrixCount.fewest, axes=names)
+                self.assertEqual(len(matrices), math.ceil(len(jobs) / limit))
+                for matrix in matrices if names else []:
+                    self.assertIn([key for key in matrix if "clude" not in key], ([], names))
 
     def test_ten_thousand_combinations_fill_the_fewest_matrices(self):
         digits = list(range(10))
@@ -114,6 +128,31 @@ class WriterTest(unittest.TestCase):
 
     def test_a_hundred_flags_that_are_each_set_in_one_job(self):
         self.check([{f"flag{k}": k == i for k in range(100)} for i in range(100)])
+
+    def test_the_data_has_the_order_of_the_text(self):
+        jobs = product(os=["linux", "mac"], node=[20, 22], a=[1]) + [{"a": 2, "node": 18, "os": "bsd"}]
+        choices = {"matrices": MatrixCount.at_most(1), "axes": ["os", "node"]}
+        [matrix] = plan(to_jobs(jobs), **choices)
+        self.assertEqual(list(matrix.axes), ["os", "node"])
+        self.assertEqual([list(entry) for entry in matrix.include], [["a"], ["os", "node", "a"]])
+        self.assertEqual(to_yaml(matrix), written(jobs, **choices))
+
+    def test_the_examples_in_the_readme_run(self):
+        readme = pathlib.Path(__file__).parents[2] / "README.md"
+        printed = io.StringIO()
+        with contextlib.redirect_stdout(printed):
+            for example in re.findall(r"```python\n(.*?)```", readme.read_text("utf-8"), re.DOTALL):
+                exec(example, {})
+        self.assertEqual(
+            printed.getvalue(),
+            "matrix:\n  node: [20, 22, 24]\n\nmatrix:\n  os: [linux]\n  node: [20, 22, 24]\n\n",
+        )
+
+    def test_a_faulty_choice_is_raised(self):
+        jobs = product(os=["linux", "mac"])
+        self.assertRaises(Problem.too_few_matrices, written, jobs, 1, matrices=MatrixCount.at_most(1))
+        self.assertRaises(Problem.bad_axis, written, jobs, axes=["os", "OS"])
+        self.assertRaises(Problem.unknown_axis, written, jobs, axes=["OS"])
 
     def test_a_problem_is_raised(self):
         self.assertRaises(Problem.empty_job, written, [{}])

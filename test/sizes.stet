@@ -1,5 +1,6 @@
 // Times the lists in README.md's table, and fails if one takes far longer than the table says. It
 // also fails if one is written as a plain list, which is what a bug in the search would lead to.
+// With the argument "fewest", it also times each list with the fewest matrices.
 
 import jobmatrix { Matrix, Settings, Value }
 import random
@@ -7,6 +8,11 @@ import random
 // These leave room for a slow or busy machine.
 const slowdown_allowed = 10
 const least_time_allowed = 2s
+
+// The fewest matrices may take this many times as long, and a little more if that's next to
+// nothing.
+const fewest_slowdown_allowed = 3
+const timing_noise = 10ms
 
 fn main() -> u8 {
   results = [
@@ -32,7 +38,19 @@ fn is_as_usual(title: Str, jobs: [Settings], usual_time: Duration) -> Bool {
 
   has_axes = matrices.any(matrix => not matrix.axes.is_empty())
   Console.print("{title}: {took}{if has_axes { "" } else { ", as a plain list" }}")
-  has_axes and took <= max(usual_time * slowdown_allowed, least_time_allowed)
+  has_axes
+    and took <= max(usual_time * slowdown_allowed, least_time_allowed)
+    and (Env.args().is_empty() or is_quick_with_fewest(jobs, took))
+}
+
+fn is_quick_with_fewest(jobs: [Settings], time_without: Duration) -> Bool {
+  start = Clock.monotonic()
+  matrices = jobmatrix.plan(jobs, matrices: :fewest)
+  took = Clock.monotonic() - start
+
+  Console.print("  with the fewest matrices: {took}")
+  matrices.any(matrix => not matrix.axes.is_empty())
+    and took <= time_without * fewest_slowdown_allowed + timing_noise
 }
 
 fn grid(axis_count: Int, value_count: Int) -> List<Settings> {

@@ -26,6 +26,8 @@ test "the axes are judged after the limit and the jobs, and before the number of
   expect jobmatrix.write(with_lint(), 0, :at_most(0), [
     "node", "OS", "exclude",
   ]) fails :limit_too_low(0)
+  expect jobmatrix.write(with_lint(), 256, :at_most(0), ["os", "OS"]) fails :bad_axis(1)
+  expect jobmatrix.write(with_lint(), 0, :at_most(0), ["Include"]) fails :limit_too_low(0)
   expect jobmatrix.write(with_lint() + [job("")], axes: ["Include"]) fails :empty_job(3)
   expect jobmatrix.write(with_lint(), 256, :at_most(0), ["os"]) fails :too_few_matrices(1)
 }
@@ -142,4 +144,11 @@ test "jobs that differ in several other settings get a matrix for each choice of
 test "a matrix has the axes even where they save only a byte" {
   expect checked_text(jobs(["a=1 b=1", "a=2 b=2", "a=3 b=3"]), :unlimited, ["b", "a"]).lines()
     == ["matrix:", "  b: [1]", "  a: [1]", "  include:", `    - {b: 2, a: 2}`, `    - {b: 3, a: 3}`]
+}
+
+test "a matrix has the axes where a plain list would be just as long" {
+  wanted = jobs(["a=2 xx=1", "a=33 b=33 c=2 xx=1"])
+  text = checked_text(wanted, :unlimited, ["a"])
+  expect text.size == jobmatrix.to_yaml(jobmatrix.Matrix { include: wanted }).size
+  expect text.starts_with("matrix:\n  a: [2, 33]\n")
 }

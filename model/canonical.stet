@@ -160,6 +160,7 @@ pub proof fn no_more_forms_than_jobs(forms: [Job], jobs: [Settings], found: [Set
   require describes_all(forms, jobs), every job in jobs { found.has(job) }
   claim forms.size <= found.size
 
+  // Each form has a place of its own in the list.
   prove every form in forms { 0 <= place_of(form, jobs, found) < found.size }
   prove every j in 0..forms.size {
     every i in 0..j {

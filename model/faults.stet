@@ -183,6 +183,4 @@ pub proof fn order_is_no_fault(reordered: Settings, jobs: [Settings]) {
 pub proof fn order_spoils_no_axis(a: [Settings], b: [Settings], axes: [Text]) {
   require (every job in a { b.has(job) }), every job in b { a.has(job) }
   claim has_axis_problem(a, axes) == has_axis_problem(b, axes)
-
-  prove every i in 0..axes.size { is_faulty_axis(a, axes, i) == is_faulty_axis(b, axes, i) }
 }

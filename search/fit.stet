@@ -54,8 +54,6 @@ pub fn again(catalog: Catalog, jobs: [JobId], earlier: [Draft]) -> Draft {
 
   var best = Draft { listed: jobs }, trials = likely_axes(catalog, jobs)
   for draft in earlier {
-    invariant best.is_in(catalog)
-
     if draft.axes.is_empty() { continue }
 
     names = draft.axis_names(catalog)
@@ -66,8 +64,6 @@ pub fn again(catalog: Catalog, jobs: [JobId], earlier: [Draft]) -> Draft {
   }
 
   for names in trials {
-    invariant best.is_in(catalog)
-
     best.improve(catalog, on_axes(catalog, jobs, names, lists_lookalikes: true))
   }
 

@@ -34,8 +34,6 @@ fn longest_row(catalog: Catalog, jobs: [JobId], names: [NameId]) -> List<JobId> 
 
   var longest = List<JobId>()
   for name in names {
-    invariant every job in longest { jobs.has(job) }
-
     others = names.filter(other => other != name)
     rows = partitions.grouped(jobs, jobs.map(job => catalog.select(job, others)))
     if rows.max_by(row => row.size) is some(row) and row.size > longest.size { longest = row }

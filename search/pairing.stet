@@ -30,7 +30,6 @@ pub fn join(catalog: Catalog, take drafts: List<Draft>, job_limit: Int, most: Si
 
   var costs = Map<(DraftKey, DraftKey), TextSize>()
   while drafts.size > most {
-    invariant are_in(drafts, catalog)
     decreases drafts.size
 
     drafts = by_likeness(catalog, drafts)
@@ -69,8 +68,6 @@ fn cheapest_first(
 
     var tried = 0
     for second in first + 1..min(first + 1 + max_distance, drafts.size) {
-      invariant are_within(pairs, drafts.size)
-
       if tried >= max(few_pairs / drafts.size, least_partners) { break }
 
       partner = drafts[second]

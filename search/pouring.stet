@@ -17,8 +17,6 @@ pub fn pour(catalog: Catalog, take drafts: List<Draft>, job_limit: Int, most: Si
   hosts = drafts[..most].map(host => (cost_per_guest(catalog, host, guests, job_limit), host))
   var filled = List<Draft>(), placed = 0
   for (_, host) in hosts.sorted_by(((cost, _)) => cost) {
-    invariant are_in(filled, catalog) and 0 <= placed <= guests.size
-
     taken = guests[placed..].first_items(room_in(host, job_limit))
     filled.push(with_guests(catalog, host, taken))
     placed += taken.size

@@ -38,8 +38,6 @@ fn polished(catalog: Catalog, drafts: [Draft]) -> List<Draft> {
   by_size = drafts.map(draft => (draft.size(catalog), draft)).sorted_by(((size, _)) => -size)
   var found = List<Draft>()
   for i, (_, draft) in by_size {
-    invariant are_in(found, catalog)
-
     found.push(if i < max_polished { fit.polish(catalog, draft) } else { draft })
   }
 

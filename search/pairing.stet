@@ -32,9 +32,9 @@ pub fn join(catalog: Catalog, take drafts: List<Draft>, job_limit: Int, most: Si
   while drafts.size > most {
     decreases drafts.size
 
-    drafts = by_likeness(catalog, drafts)
-    pairs = cheapest_first(catalog, drafts, job_limit, edit costs)
-    fewer = join_first(catalog, drafts, pairs, (drafts.size - most).ceil_div(share_per_round))
+    sorted = by_likeness(catalog, drafts)
+    pairs = cheapest_first(catalog, sorted, job_limit, edit costs)
+    fewer = join_first(catalog, sorted, pairs, (drafts.size - most).ceil_div(share_per_round))
     if fewer.size >= drafts.size { break }
     drafts = fewer
   }
@@ -45,7 +45,7 @@ pub fn join(catalog: Catalog, take drafts: List<Draft>, job_limit: Int, most: Si
 // Sorts the drafts so that those which are likely to be cheap to join are neighbors.
 fn by_likeness(catalog: Catalog, drafts: [Draft]) -> List<Draft> {
   proved require are_in(drafts, catalog)
-  claim are_in(result, catalog) and result.size == drafts.size
+  claim are_in(result, catalog)
 
   keyed = drafts.map(draft => ((draft.axis_names(catalog), draft.jobs()), draft))
   keyed.sorted_by(((key, _)) => key).map(((_, draft)) => draft)

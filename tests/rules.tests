@@ -77,6 +77,23 @@ test "without choices, drawn lists get the texts that they always had" {
   expect fnv.hash_32(texts) == 2357566587
 }
 
+// The hash is of what the package wrote when every text that began with a digit had quotes.
+test "drawn lists with no text that begins with a digit get the texts that they always had" {
+  words: List<Text> = ["x86_64", "pypy3.10", "e3", "No", "-1x", ".5", "+1", "_1", "é1", "a 1", ""]
+  var rng = random.new(2), texts = ""
+  for _ in 0..100 {
+    offset = rng.below(words.size)
+    jobs = samples.all_as_seen(random_matrix(edit rng).expand(), value => {
+      if value is :int(n) and n > 0 { :text(words[(offset + n) % words.size]) } else { value }
+    })
+
+    texts.add(jobmatrix.write(jobs, [5, 20, 256][rng.below(3)]))
+    texts.add(jobmatrix.write(jobs, 20, :fewest))
+  }
+
+  expect fnv.hash_32(texts) == 2220968041
+}
+
 fn combination_count(matrix: Matrix) -> Int { Matrix { axes: matrix.axes }.expand().size }
 
 fn random_matrix(edit rng: random.Rng) -> Matrix {

@@ -180,11 +180,13 @@ pub spec fn word_meaning(word: [u8]) -> Scalar? {
 // Whether a word can't be taken for a number, a date, a Bool, null or a piece of syntax.
 pub spec fn is_only_text(word: [u8]) -> Bool {
   word.size > 0
-    and word[0] is 'a'..='z' | 'A'..='Z'
+    and word[0] is 'a'..='z' | 'A'..='Z' | '0'..='9'
     and (every byte in word {
       byte is 'a'..='z' | 'A'..='Z' | '0'..='9' | '+' | '-' | '.' | '/' | '_'
     })
     and not is_keyword(word)
+    and not is_number(word)
+    and not is_date(word)
 }
 
 pub spec fn is_keyword(word: [u8]) -> Bool {
@@ -203,6 +205,55 @@ pub spec fn is_keyword(word: [u8]) -> Bool {
 pub spec fn spells(word: [u8], lower: [u8]) -> Bool {
   word.size == lower.size
     and every i in 0..word.size { word[i] == lower[i] or word[i] + 32 == lower[i] }
+}
+
+// Whether a word is an integer or a float without a sign, in version 1.1 or 1.2, or would be for a
+// reader that ignores case and underscores. Those in base 60 have a colon, which ends a word.
+pub spec fn is_number(word: [u8]) -> Bool {
+  bare = word.filter(byte => byte != '_')
+
+  // In version 1.1, an underscore is all that a base's prefix needs after it.
+  is_decimal(bare) or (is_in_other_base(bare) and (bare.size > 2 or word.ends_with("_")))
+}
+
+pub spec fn is_decimal(word: [u8]) -> Bool {
+  e = word.find_where(byte => byte is 'e' | 'E') else return is_mantissa(word)
+  is_mantissa(word[..e]) and is_exponent(word[e + 1..])
+}
+
+pub spec fn is_mantissa(word: [u8]) -> Bool {
+  point = word.find('.') else return word.size > 0 and has_only_digits(word, 10)
+  point > 0 and has_only_digits(word[..point], 10) and has_only_digits(word[point + 1..], 10)
+}
+
+pub spec fn is_exponent(word: [u8]) -> Bool {
+  digits = if word.size > 0 and word[0] is '+' | '-' { word[1..] } else { word }
+  digits.size > 0 and has_only_digits(digits, 10)
+}
+
+pub spec fn is_in_other_base(word: [u8]) -> Bool {
+  if word.size < 2 or word[0] != '0' { return false }
+
+  (word[1] is 'x' | 'X' and has_only_digits(word[2..], 16))
+    or (word[1] is 'o' | 'O' and has_only_digits(word[2..], 8))
+    or (word[1] is 'b' | 'B' and has_only_digits(word[2..], 2))
+}
+
+// Whether a word is a year, a month and a day. Version 1.1 wants two digits for each of the last
+// two, but some readers take one. A time of day would have a colon.
+pub spec fn is_date(word: [u8]) -> Bool {
+  any dash in 6..=7 {
+    dash + 2 <= word.size <= dash + 3
+      and word[4] == '-'
+      and word[dash] == '-'
+      and has_only_digits(word[..4], 10)
+      and has_only_digits(word[5..dash], 10)
+      and has_only_digits(word[dash + 1..], 10)
+  }
+}
+
+pub spec fn has_only_digits(word: [u8], base: Int) -> Bool {
+  every byte in word { digit_of(byte) < base }
 }
 
 // Reads from just after an opening quote.

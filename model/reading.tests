@@ -40,6 +40,11 @@ test "escapes are undone" {
   claim says(with_value(`"\"\\\u000a\u00E9é"`), [matrix])
 }
 
+test "a word that begins with a digit is a text if it's no number or date" {
+  word = each("20.x", "32bit", "1.75.0", "1e", "0xg", "2027-01")
+  claim says(with_value(word), [Matrix { axes: axes("a={word}") }])
+}
+
 test "a value that some reader would take for something else isn't read" {
   written = each(
     "",
@@ -47,6 +52,11 @@ test "a value that some reader would take for something else isn't read" {
     "010",
     "+1",
     "1e3",
+    "1_000",
+    "0x1F",
+    "0o17",
+    "0b1",
+    "1:30",
     "2027-01-09",
     "No",
     "ON",
@@ -73,6 +83,7 @@ test "a document that's not a matrix isn't read" {
     "matrix:\n  include: [1]\n",
     "matrix:\n  a: [1]\n  exclude:\n",
     "matrix:\n  1: [1]\n",
+    "matrix:\n  3.10: [1]\n",
     "matrix:\n  a: [1]\n---\n",
     "matrix:\n  a: [1]\nmatrix:\n  b: [1]\n",
     "matrix:\n  {"a".repeat(1025)}: [1]\n",

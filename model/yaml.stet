@@ -11,6 +11,8 @@ const max_implicit_key_size = 1024
 const plain_characters =
   ascii_set_where(c => c is 'a'..='z' | 'A'..='Z' | '0'..='9' | '-' | '_' | '.' | '/' | '+')
 
+const digits = ascii_set_where(c => c is '0'..='9')
+
 // Without quotes, these would be read as Bools or as null.
 const reserved_words: List<Text> = ["y", "n", "yes", "no", "on", "off", "true", "false", "null"]
 
@@ -158,14 +160,60 @@ fn add_character(edit out: Text, c: Char) {
   }
 }
 
-// No number or date starts with a letter, so a text such as 3.10 always gets quotes.
+// Whether a text can go without quotes. 20.x can, but 3.10 would be read as the number 3.1.
 fn is_plain(text: Str) -> Bool {
   claim result == reading.is_only_text(text)
 
-  text.get(0) is some(first)
-    and first.is_letter()
-    and text.bytes.all(byte => plain_characters.has(byte))
-    and not reserved_words.any(word => text.equals_no_case_ascii(word))
+  first = text.get(0) else return false
+  if not text.bytes.all(byte => plain_characters.has(byte)) { return false }
+  if first.is_letter() {
+    return not reserved_words.any(word => text.equals_no_case_ascii(word))
+  }
+
+  first.is_digit() and not looks_like_number(text) and not looks_like_date(text)
+}
+
+fn looks_like_number(word: [u8]) -> Bool {
+  claim result == reading.is_number(word)
+
+  bare = word.filter(byte => byte != '_')
+  if bare.size < 2 or bare[0] != '0' { return looks_like_decimal(bare) }
+
+  base = match bare[1] {
+    'b' | 'B' => 2
+    'o' | 'O' => 8
+    'x' | 'X' => 16
+    else => return looks_like_decimal(bare)
+  }
+
+  bare[2..].all(byte => byte.to_digit(base) is not none) and (bare.size > 2 or word.ends_with("_"))
+}
+
+// Whether a word is digits, and then perhaps a fraction, and then perhaps an exponent.
+fn looks_like_decimal(word: [u8]) -> Bool {
+  claim result == reading.is_decimal(word)
+
+  var at = word.skip(0, digits)
+  if at == 0 { return false }
+  if word.get(at) == '.' { at = word.skip(at + 1, digits) }
+  if at == word.size { return true }
+  if word[at] is not 'e' | 'E' { return false }
+
+  at += if word.get(at + 1) is some('+' | '-') { 2 } else { 1 }
+  at < word.size and word.skip(at, digits) == word.size
+}
+
+// A day that doesn't exist counts too, since a reader would fail on it.
+fn looks_like_date(word: [u8]) -> Bool {
+  claim result == reading.is_date(word)
+
+  if word.skip(0, digits) != 4 or word.get(4) != '-' { return false }
+
+  month_end = word.skip(5, digits)
+  if month_end is not 6 | 7 or word.get(month_end) != '-' { return false }
+
+  day = word[month_end + 1..]
+  1 <= day.size <= 2 and day.all(byte => byte.is_digit())
 }
 
 // Whether YAML forbids a character, or might read it as a line break or a byte order mark.

@@ -72,6 +72,27 @@ def identity(job):
     return repr(sorted(job.items()))
 
 
+def words(alphabet, longest):
+    """Returns every word of these characters that begins with a digit."""
+    every = (itertools.product(alphabet, repeat=size) for size in range(1, longest + 1))
+    return ["".join(word) for word in itertools.chain(*every) if word[0].isdigit()]
+
+
+# PyYAML reads version 1.1. These are the numbers without a sign in the core schema of 1.2.
+NUMBER_IN_1_2 = re.compile(r"0o[0-7]+|0x[0-9a-fA-F]+|[0-9]+(\.[0-9]*)?([eE][-+]?[0-9]+)?")
+
+
+def is_text_in_both_versions(word):
+    tag = yaml.resolver.Resolver().resolve(yaml.ScalarNode, word, (True, False))
+    return tag.endswith(":str") and not NUMBER_IN_1_2.fullmatch(word)
+
+
+def is_misread_by_a_lax_reader(word):
+    return NUMBER_IN_1_2.fullmatch(word.replace("_", "").lower()) or re.fullmatch(
+        r"0_*[bB][01_]+|0_*[oOxX]_+|[0-9]{4}-[0-9]{1,2}-[0-9]{1,2}", word
+    )
+
+
 class WriterTest(unittest.TestCase):
     def check(self, jobs, limit=256, **choices):
         """Checks the text for these jobs, and returns its matrices."""
@@ -90,6 +111,8 @@ class WriterTest(unittest.TestCase):
             *["No", "ON", "y", "Null", "True", "2027-01-09", "<<", "=", "---", "a: b", "a #b", "a,b"],
             *["[a]", "{a}", "*a", "&a", "!a", "${{ a }}", "'", '"', "\\n", "é", "\U0001f600"],
             *["include", "exclude", "matrix", "\u2028", "\u2029", "\ufeff", "\ufffe", "\uffff"],
+            *["20.x", "32bit", "1.75.0", "1e", "0x", "0x_", "0b_", "1._", "2027-01", "2027-13-45"],
+            *["1" + "a" * 1023, "1" + "a" * 1024, "1" * 1022, "1" * 1023],
             *["a" * 1024, "a" * 1025, " " * 1022, " " * 1023],
             *[f"a{chr(code)}b" for code in range(0xA1)],
         ]
@@ -98,6 +121,14 @@ class WriterTest(unittest.TestCase):
                 name = text.replace("${{", "{{")  # A name with an expression is refused.
                 self.check(product(**{name: [text, "other"], "z": [1, 2]}))
                 self.check([{name: text}, {"p": 1}, {"q": 1}, {"r": 1}])
+
+    def test_a_text_that_begins_with_a_digit_has_quotes_only_if_it_could_be_misread(self):
+        texts = words("0178beEoxXf._+-/", 5) + words("1-", 11)
+        text = to_yaml(Matrix(axes={"a": list(map(Value.text, texts))}, exclude=[], include=[]))
+        items = text.removeprefix("matrix:\n  a: [").removesuffix("]\n").split(", ")
+        for word, item in zip(texts, items, strict=True):
+            is_safe = is_text_in_both_versions(word) and not is_misread_by_a_lax_reader(word)
+            self.assertEqual(item, word if is_safe else f'"{word}"')
 
     def test_random_jobs_with_lookalike_values(self):
         rng = random.Random(1)

@@ -154,6 +154,8 @@ pub spec fn read_name(text: [u8]) -> ([u8], [u8])? {
 // ## Scalars
 
 pub spec fn read_scalar(text: [u8]) -> (Scalar, [u8])? {
+  opaque
+
   claim if result is some((_, rest)) { rest.size <= text.size }
 
   if text.size > 0 and text[0] == '"' {
@@ -169,6 +171,8 @@ pub spec fn ends_word(byte: u8) -> Bool { byte is ',' | ':' | ']' | '}' | '\n' }
 
 // Without quotes, a scalar's spelling decides its type.
 pub spec fn word_meaning(word: [u8]) -> Scalar? {
+  opaque
+
   if word == "true" { return :bool(true) }
   if word == "false" { return :bool(false) }
 
@@ -210,6 +214,8 @@ pub spec fn spells(word: [u8], lower: [u8]) -> Bool {
 // Whether a word is an integer or a float without a sign, in version 1.1 or 1.2, or would be for a
 // reader that ignores case and underscores. Those in base 60 have a colon, which ends a word.
 pub spec fn is_number(word: [u8]) -> Bool {
+  opaque
+
   bare = word.filter(byte => byte != '_')
 
   // In version 1.1, an underscore is all that a base's prefix needs after it.
@@ -242,6 +248,8 @@ pub spec fn is_in_other_base(word: [u8]) -> Bool {
 // Whether a word is a year, a month and a day. Version 1.1 wants two digits for each of the last
 // two, but some readers take one. A time of day would have a colon.
 pub spec fn is_date(word: [u8]) -> Bool {
+  opaque
+
   any dash in 6..=7 {
     dash + 2 <= word.size <= dash + 3
       and word[4] == '-'

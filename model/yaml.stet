@@ -82,6 +82,7 @@ pub fn document(matrix: Matrix) -> Text {
 
   var out = "matrix:\n"
   for name, values in matrix.axes { add_axis(edit out, name, values) }
+  prove out == "matrix:\n" + axes_bytes(matrix.axes.entry_list())
   add_section(edit out, "exclude", matrix.exclude)
   add_section(edit out, "include", matrix.include)
   out

@@ -74,6 +74,8 @@ proof fn axes_read_back(axes: [MapEntry<Text, List<Value>>], rest: [u8]) {
     == (axes.map(axis => reading.as_axis(axis.key, axis.value)), rest)
 
   if axes.size > 0 {
+    prove axes_bytes(axes) + rest
+      == axis_bytes(axes[0].key, axes[0].value) + (axes_bytes(axes[1..]) + rest)
     axes_read_back(axes[1..], rest)
     axis_reads_back(axes[0].key, axes[0].value, axes_bytes(axes[1..]) + rest)
   }
@@ -97,6 +99,8 @@ proof fn values_read_back(values: [Value], rest: [u8]) {
     scalar_reads_back(values[0], "]\n" + rest)
   } else {
     join_from_front(values.map(value => scalar_bytes(value)), ", ")
+    prove values_bytes(values) + "]\n" + rest
+      == scalar_bytes(values[0]) + (", " + values_bytes(values[1..]) + "]\n" + rest)
     values_read_back(values[1..], rest)
     scalar_reads_back(values[0], ", " + values_bytes(values[1..]) + "]\n" + rest)
   }
@@ -170,6 +174,8 @@ proof fn pairs_read_back(pairs: [MapEntry<Text, Value>], rest: [u8]) {
     pair_reads_back(pairs[0].key, pairs[0].value, "}\n" + rest)
   } else {
     join_from_front(pairs.map(each => pair_bytes(each.key, each.value)), ", ")
+    prove pairs_bytes(pairs) + "}\n" + rest
+      == pair_bytes(pairs[0].key, pairs[0].value) + (", " + pairs_bytes(pairs[1..]) + "}\n" + rest)
     pairs_read_back(pairs[1..], rest)
     pair_reads_back(pairs[0].key, pairs[0].value, ", " + pairs_bytes(pairs[1..]) + "}\n" + rest)
   }
@@ -194,6 +200,8 @@ proof fn key_reads_back(name: Str, indent: [u8], rest: [u8]) {
 // ## Scalars
 
 spec fn scalar_bytes(value: Value) -> [u8] {
+  opaque
+
   match value {
     :bool(flag) => if flag { "true" } else { "false" }
     :int(number) => signed_decimal(number)
@@ -202,6 +210,8 @@ spec fn scalar_bytes(value: Value) -> [u8] {
 }
 
 spec fn string_bytes(text: [u8]) -> [u8] {
+  opaque
+
   if reading.is_only_text(text) { text } else { "\"" + escaped(text) + "\"" }
 }
 
@@ -278,4 +288,45 @@ proof fn scalar_reads_back(value: Value, rest: [u8]) {
   claim reading.read_scalar(scalar_bytes(value) + rest) == (reading.as_scalar(value), rest)
 
   if value is :text(text) { string_reads_back(text, rest) }
+}
+
+// ## Quotes
+// These are worded without the reader's rule on numbers, so that they don't share a mistake there.
+
+// A version such as 20 or 3.10 is never left for a reader to make a number of.
+pub proof fn short_versions_have_quotes(text: Str) {
+  require every byte in text.bytes { byte is '0'..='9' | '.' }
+  require text.bytes.count(byte => byte == '.') <= 1
+  claim string(text).starts_with("\"")
+
+  spec word = text.bytes
+  prove word.filter(byte => byte != '_') == word
+  if word.size > 0 and word[0] != '.' {
+    if word.find('.') is some(point) {
+      prove word == word[..point] + ['.'] + word[point + 1..]
+      prove word[point + 1..].count(byte => byte == '.') == 0
+    }
+
+    prove reading.is_mantissa(word)
+    prove reading.is_decimal(word)
+    prove reading.is_number(word)
+  }
+
+  prove not reading.is_only_text(word)
+}
+
+// No number or date has a second dot, so a version such as 1.75.0 or 8.0.x never needs quotes.
+pub proof fn long_versions_are_bare(text: Str, first_dot: Int, second_dot: Int) {
+  require 0 < first_dot < second_dot < text.size, text[first_dot] == '.', text[second_dot] == '.'
+  require text[0] is '0'..='9',
+    every byte in text.bytes { byte is '0'..='9' | 'a'..='z' | '.' | '-' }
+  claim string(text) == text
+
+  spec word = text.bytes
+  prove word.filter(byte => byte != '_') == word
+  prove not reading.is_decimal(word)
+  prove not reading.is_in_other_base(word)
+  prove not reading.is_number(word)
+  prove not reading.is_date(word)
+  prove reading.is_only_text(word)
 }

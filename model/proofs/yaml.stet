@@ -300,19 +300,7 @@ pub proof fn short_versions_have_quotes(text: Str) {
   claim string(text).starts_with("\"")
 
   spec word = text.bytes
-  prove word.filter(byte => byte != '_') == word
-  if word.size > 0 and word[0] != '.' {
-    if word.find('.') is some(point) {
-      prove word == word[..point] + ['.'] + word[point + 1..]
-      prove word[point + 1..].count(byte => byte == '.') == 0
-    }
-
-    prove reading.is_mantissa(word)
-    prove reading.is_decimal(word)
-    prove reading.is_number(word)
-  }
-
-  prove not reading.is_only_text(word)
+  if word.size > 0 and word[0] != '.' { prove reading.is_mantissa(word) }
 }
 
 // No number or date has a second dot, so a version such as 1.75.0 or 8.0.x never needs quotes.
@@ -323,10 +311,8 @@ pub proof fn long_versions_are_bare(text: Str, first_dot: Int, second_dot: Int) 
   claim string(text) == text
 
   spec word = text.bytes
-  prove word.filter(byte => byte != '_') == word
   prove not reading.is_decimal(word)
   prove not reading.is_in_other_base(word)
-  prove not reading.is_number(word)
   prove not reading.is_date(word)
   prove reading.is_only_text(word)
 }

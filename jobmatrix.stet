@@ -153,6 +153,9 @@ export fn to_yaml(one: Matrix) -> Text fails Unwritable {
   claim succeeds == yaml.is_writable(one)
   claim if succeeds { reading.says(result, [one]) }
 
+  // It spells each name and value as `write` does, so it has quotes in the same places.
+  claim if succeeds { result == yaml.documents([one]) }
+
   if yaml.why_unwritable(one) is some(reason) { fail reason }
   yaml.document(one)
 }

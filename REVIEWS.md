@@ -33,7 +33,7 @@ Of some 8,000 drawn grids with an odd job for some or all systems, 3% came out m
 ### What was tried
 All through the Python build, but for the last line.
 - Some 35,000 drawn lists with lookalikes, expressions, missing settings, names in two cases, limits from 1 up and both choices. Each was read by PyYAML and expanded both strictly and loosely, and gave the same text when shuffled and doubled. In a copy that reports it, the search's answer never failed the final check on 36,000 more.
-- Over 250,000 lists expanded from known matrices, to compare the lengths. With no choice, none came out twice as long.
-- Times on 47 large or awkward lists, with up to 100,000 jobs or 1,000 settings, and limits of 1 and 10^9. The two above were the slowest.
+- Over 250,000 lists expanded from known matrices, to compare the lengths. With no choice, only the two long grids above came out twice as long or more.
+- Times on 46 large or awkward lists, with up to 100,000 jobs or 1,000 settings, and limits of 1 and 10^9. The two above were the slowest.
 - Texts that are nearly numbers or dates, odd characters, and arguments of the wrong type.
 - README.md's first example in a new Stet program, by `stet add`, with and without `must not panic`. Both did as README.md says.

@@ -37,3 +37,43 @@ All through the Python build, but for the last line.
 - Times on 46 large or awkward lists, with up to 100,000 jobs or 1,000 settings, and limits of 1 and 10^9. The two above were the slowest.
 - Texts that are nearly numbers or dates, odd characters, and arguments of the wrong type.
 - README.md's first example in a new Stet program, by `stet add`, with and without `must not panic`. Both did as README.md says.
+
+## 2027-01-09, again, at a91ab0c
+This one looked where the first didn't. It found no wrong or lost job, misread value or panic either. There's one new bug, which also only affects the length of the text. The first review's bug is still there.
+
+### Bug: with the fewest matrices, one expression or lookalike can make hundreds of a full grid's jobs be listed
+**Input.** Every combination of `node` (18, 20, 22, 24 and the text `${{ vars.NODE }}`), `os` (linux, windows) and `shard` (the numbers 1 to 51). That's 510 jobs, with no odd one. The limit is 256, and the choice is `matrices: :fewest` or `:at_most(2)`.
+
+**Right answer.** About these 550 bytes, with 255 jobs in each matrix. There's no exclusion or addition, so nothing could be misread. README.md says that lookalikes can share an axis, that with the choices the text is still short, and that lookalikes don't make a regular list plain where there's another way. With `latest` in place of the expression, the program writes 517 bytes.
+```yaml
+matrix:
+  node: [18, 20, 22, 24, "${{ vars.NODE }}"]
+  os: [linux]
+  shard: [1, 2, …, 51]
+---
+matrix:
+  node: [18, 20, 22, 24, "${{ vars.NODE }}"]
+  os: [windows]
+  shard: [1, 2, …, 51]
+```
+**What it did.** It wrote 8,601 bytes, with 191 additions in the second matrix. With `axes: ["os", "node", "shard"]` too it wrote 11,982, and the second matrix is a plain list of 254 jobs, without the axes that were named. The jobs are right.
+
+Two more like it, both with `:fewest`, and with `db` (mysql, pg, sqlite):
+- No expression: `node` (18, 20, 22 and the texts `20` and `lts`), `os` (linux, macos) and 25 shards. It wrote 10,746 bytes, where a matrix for each `db` takes 534.
+- `node` as in the first input, `os` (linux, macos, windows) and 22 shards, where windows has the `shell` pwsh and pg has the `port` 5432. It wrote 36,081 bytes, where 1,073 would do. Those are four matrices with five whole shards each, and a part of shard 21 or 22 that's cut off by excluding values of `db`.
+
+It needs a grid that nearly fills its matrices. Of 1,140 full grids that one axis cuts into the fewest matrices, 13 came out more than twice as long as that cut with an expression, 7 or 8 with a pair of lookalikes, and none with neither.
+
+### For the owner to decide
+- **Should a higher job limit be able to make the text much longer?** Take the 821 jobs that have 40 on/off flags, with at most two on. With no choices they take 78,981 bytes at a limit of 64, 94,823 at 256 and 249,238 at 1,000, though the first answer meets all three limits. README.md allows that the text isn't the shortest.
+- **Should README.md say that a high limit can be slower?** The 9,920 jobs that have 39 flags, with at most three on, took 30 to 45 s at a limit of 256, and 150 s at 1,000,000. Its warning only names the jobs and their settings.
+- **May an expression stand for a list?** `${{ fromJSON(vars.RUNNER) }}` is put on an axis like any other value. As I recall, GitHub splices such a list into the axis, and so would run a job for each item. I couldn't try that. If so, rule 8 in NOTES.md, "whatever the expressions turn out to be", only holds for single values.
+- **Is the text `0b1` a lookalike of the number 1?** `0x1` is, but `0b1` isn't, so `plan` will exclude it from an axis that also has 1. JavaScript's `Number` reads it as 1, and also skips U+FEFF around a number. I don't know that any service does either.
+
+### What was tried
+- **Other readers.** libyaml, which is here after all, and `yq` read some 1,500 texts with odd names and values, and agreed with each other and with the jobs. libyaml also read back every Unicode character, and names around the limit of 1,024. Both share PyYAML's ancestry, so an unrelated reader is still untried, and so is GitHub.
+- **Other hosts.** The JavaScript and Wasm builds gave the same bytes as Python's for those lists. JavaScript itself refuses the number 2^53. The Go, Rust and C packages build, but weren't called. In Python: 16 threads at once, Ctrl-C during a search, memory over 300,000 calls, pickling, and the extremes of each argument.
+- **Lookalikes,** against JavaScript's own rules, on 3,068 pairs that differ in case and 1,222 spellings of numbers. Only the two kinds above were missed.
+- **Changing one argument.** For 6,000 lists from known matrices: eight limits, each number of matrices, and with and without their axes.
+- **Lengths,** on some 30,000 small matrices with odd jobs and expressions, 2,000 whose axes determine up to 30 settings each, lists of up to 200 families, and some 7,000 grids over the limit. Without a number of matrices, none that was compared with its source came out even half as long again.
+- **Times,** on ten kinds of list of up to 10,000 jobs, with two limits and each mix of the choices. Apart from the flags above, the slowest had 14 optional settings drawn at random, and took 59 s, or 78 s with `:fewest`.

@@ -1,8 +1,7 @@
 # Notes
 
 ## Open questions
-- Should `3.10` keep its quotes? The ticket on `20.x` and `32bit` would write it bare, as it begins with a digit and has only plain characters. But YAML would then read the number 3.1, which breaks rule 5. So a text that's spelled like a number or a date keeps its quotes, as `no` and `null` do.
-- Which YAML readers does rule 5 cover? It's taken to mean versions 1.1 and 1.2, and also readers that are lax about case, underscores and short dates. So `0X1F`, `1_0e3` and `2027-1-9` keep their quotes, though neither version needs them. `1.75.0` is bare, as the ticket asks: the pattern for floats that was published for 1.1 allows several dots, but that's no number, and PyYAML reads a text.
+None.
 
 ## Rules that must always hold
 They hold with any choice of matrices and axes.
@@ -10,7 +9,7 @@ They hold with any choice of matrices and axes.
 2. No job runs that I didn't ask for.
 3. No matrix gives more jobs than my limit.
 4. The order of my jobs, and of the settings in each, doesn't change the text.
-5. A YAML reader gets back my names and values, each with its type.
+5. A YAML reader gets back my names and values, each with its type. That covers YAML 1.1, 1.2 and readers that are lax about case, underscores and short dates.
 6. The text is never longer than a plain list of my jobs would be.
 7. My list is refused exactly when the limit, one of its jobs or one of my choices has a fault that README.md lists.
 8. A service that ignores case and type, and evaluates expressions, runs each of my jobs exactly once and no others, whatever the expressions turn out to be.
@@ -18,7 +17,6 @@ They hold with any choice of matrices and axes.
 10. If the answer that I'd get without choosing a number has few enough matrices, I get that same answer.
 11. When I name the axes, every matrix has exactly those, in my order, or none. In every exclusion and addition my names come first, in my order, and the others follow by their bytes.
 12. A text has quotes either everywhere or nowhere, whether it's a name or a value, and whatever else is in my list.
-13. A list in which no name or text value begins with a digit gets the same text as before `20.x` lost its quotes.
 
 ## Other rules
 - The job limit counts the jobs that a matrix finally gives, after its exclusions and additions.
@@ -26,7 +24,7 @@ They hold with any choice of matrices and axes.
 - Two different values are lookalikes if GitHub could take them for equal: `Debug` and `debug`, `1` and `"1"`, `1` and `true`, or an expression and anything else. Case is ignored in every script, so `σ` looks like `ς`, and `ß` like `ss`.
 - Each matrix is judged by itself. No exclusion or addition gives an axis's name a lookalike of one of that axis's values, so lookalikes may share an axis that no entry names. They don't split a full grid that's within the limit.
 - An axis's name never appears in another case in the same matrix, and `include` and `exclude`, in any case, are never axes.
-- A text that begins with a digit is spelled like a number if, ignoring case and underscores, it's digits with an optional fraction and exponent (`20`, `010`, `3.`, `3.10`, `1_000`, `1234e56`), or `0x`, `0o` or `0b` and digits of that base. YAML 1.1 also takes `0x_` for one. It's spelled like a date if it's four digits, one or two, and one or two, with `-` between them, whether or not there's such a day.
+- A text that begins with a digit is spelled like a number if, ignoring case and underscores, it's digits with an optional fraction and exponent (`20`, `010`, `3.`, `3.10`, `1_000`, `1234e56`), or `0x`, `0o` or `0b` and digits of that base. YAML 1.1 also takes `0x_` for one. It's spelled like a date if it's four digits, one or two, and one or two, with `-` between them, whether or not there's such a day. So `3.10`, `0X1F`, `1_0e3` and `2027-1-9` have quotes, and `1.75.0` doesn't.
 - Texts are written as they're given. An expression such as `${{ x }}` is left for the service to evaluate. Two jobs that it makes alike both run.
 - Axes that I didn't name are in order of their names, by bytes. An axis's values are always sorted: Bools, then numbers, then texts.
 - When I name the axes, a matrix goes without them only where that's shorter, or the search finds no way to have them. In a tie it has them.

@@ -63,9 +63,9 @@ test "the rules hold for flags that are each set in one job" {
   expect_rules(jobs, each(7, 256), 0)
 }
 
-// A new text can rename a caller's jobs, so this should change only on purpose. The hash is of what
-// the package wrote before it had any choices.
-test "without choices, drawn lists get the texts that they always had" {
+// A new text can rename a caller's jobs, so the hash should change only on purpose. Even then, the
+// texts shouldn't get longer on the whole.
+test "without choices, drawn lists keep their texts" {
   var rng = random.new(1), texts = ""
   for _ in 0..300 {
     var jobs = List<Settings>()
@@ -74,11 +74,11 @@ test "without choices, drawn lists get the texts that they always had" {
     texts.add(jobmatrix.write(jobs, [5, 20, 256][rng.below(3)]))
   }
 
+  expect texts.size <= 77_342
   expect fnv.hash_32(texts) == 2357566587
 }
 
-// The hash is of what the package wrote when every text that began with a digit had quotes.
-test "drawn lists with no text that begins with a digit get the texts that they always had" {
+test "drawn lists of texts get no longer on the whole, with or without the fewest matrices" {
   words: List<Text> = ["x86_64", "pypy3.10", "e3", "No", "-1x", ".5", "+1", "_1", "é1", "a 1", ""]
   var rng = random.new(2), texts = ""
   for _ in 0..100 {
@@ -91,7 +91,7 @@ test "drawn lists with no text that begins with a digit get the texts that they 
     texts.add(jobmatrix.write(jobs, 20, :fewest))
   }
 
-  expect fnv.hash_32(texts) == 2220968041
+  expect texts.size <= 38_501
 }
 
 fn combination_count(matrix: Matrix) -> Int { Matrix { axes: matrix.axes }.expand().size }

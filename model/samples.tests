@@ -33,8 +33,8 @@ pub fn grids(lines: [Str]) -> List<Settings> {
 }
 
 // Returns an axis such as "a=0,1,2".
-pub fn numbers(name: Str, count: Int) -> Text {
-  "{name}={List.filled_by(count, i => "{i}").join(",")}"
+pub fn numbers(name: Str, count: Int, from: Int = 0) -> Text {
+  "{name}={List.filled_by(count, i => "{from + i}").join(",")}"
 }
 
 // Reorders both the jobs and the settings in each.

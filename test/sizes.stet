@@ -1,5 +1,6 @@
 // Times the lists in README.md's table, and fails if one takes far longer than the table says. It
-// also fails if one is written as a plain list, which is what a bug in the search would lead to.
+// also fails if one is written as a plain list, which is what a bug in the search would lead to,
+// or if the grid with two long axes is longer than its blocks.
 // With the argument "fewest", it also times each list with the fewest matrices.
 
 import jobmatrix { Matrix, Settings, Value }
@@ -18,6 +19,7 @@ fn main() -> u8 {
   results = [
     is_as_usual("256 jobs in a grid", grid(4, 4), 1ms),
     is_as_usual("100,000 jobs in a grid", grid(5, 10), 3s),
+    is_as_usual("65,536 jobs on two long axes", square(256), 1s),
     is_as_usual("99,000 of those, with an expression", with_expression(grid(5, 10)), 3s),
     is_as_usual("200 jobs with 10 random flags", drawn(200, 10, 2), 100ms),
     is_as_usual("200 jobs with 20 random flags", drawn(200, 20, 2), 1s),
@@ -26,6 +28,7 @@ fn main() -> u8 {
     is_as_usual("10,000 jobs with 8 random settings", drawn(10_000, 8, 5), 9s),
     is_as_usual("16,000 upgrades", upgrades(8_000), 1s),
     is_as_usual("8,000 jobs with a flag each", own_flags(8_000), 1s),
+    is_short("65,536 jobs on two long axes", square(256), 43_644),
   ]
 
   if results.has(false) { 1 } else { 0 }
@@ -51,6 +54,17 @@ fn is_quick_with_fewest(jobs: [Settings], time_without: Duration) -> Bool {
   Console.print("  with the fewest matrices: {took}")
   matrices.any(matrix => not matrix.axes.is_empty())
     and took <= time_without * fewest_slowdown_allowed + timing_noise
+}
+
+fn is_short(title: Str, jobs: [Settings], most_bytes: Int) -> Bool {
+  size = jobmatrix.write(jobs).size
+  Console.print("{title}: {size} bytes")
+  size <= most_bytes
+}
+
+fn square(side: Int) -> List<Settings> {
+  numbers = List.filled_by(side, i => Value.int(i + 1))
+  Matrix { axes: Map.of_pairs([("a", numbers), ("b", numbers)]) }.expand()
 }
 
 fn grid(axis_count: Int, value_count: Int) -> List<Settings> {

@@ -17,6 +17,7 @@ They hold with any choice of matrices and axes.
 10. If the answer that I'd get without choosing a number has few enough matrices, I get that same answer.
 11. When I name the axes, every matrix has exactly those, in my order, or none. In every exclusion and addition my names come first, in my order, and the others follow by their bytes.
 12. A text has quotes either everywhere or nowhere, whether it's a name or a value, and whatever else is in my list.
+13. A full grid never gets a longer text than cutting one or two of its axes into even pieces would give, whatever its values are, wherever that cut keeps my limit, my choices and the other rules.
 
 ## Other rules
 - The job limit counts the jobs that a matrix finally gives, after its exclusions and additions.

@@ -285,7 +285,14 @@ pub fn Catalog.columns(self, jobs: [JobId]) -> List<Column> {
 pub fn Catalog.axis_size(self, values: [SettingId]) -> TextSize {
   proved require values.size > 0, @has_settings(values)
 
-  @names[@name_of(values[0])].axis_frame_size + values.sum(id => @items[id].size_in_axis)
+  @names[@name_of(values[0])].axis_frame_size + @values_size(values)
+}
+
+// The bytes that these values add to an axis.
+pub fn Catalog.values_size(self, values: [SettingId]) -> TextSize {
+  proved require @has_settings(values)
+
+  values.sum(id => @items[id].size_in_axis)
 }
 
 pub fn Catalog.size_in_entry(self, id: SettingId) -> TextSize {

@@ -1,5 +1,6 @@
 // Looks for the shortest way to make do with fewer matrices than the search would like.
 
+import ./blocks
 import ./catalog { Catalog }
 import ./draft { Draft, are_in, shorter }
 import ./fit
@@ -17,7 +18,12 @@ pub fn reduce(catalog: Catalog, drafts: [Draft], job_limit: Int, most: Size) -> 
 
   as_found = squeezed(catalog, drafts, job_limit, most)
   afresh = squeezed(catalog, recutting.recut(catalog, drafts, job_limit), job_limit, most)
-  polished(catalog, shorter(catalog, as_found, afresh))
+  var best = shorter(catalog, as_found, afresh)
+  if blocks.for_all_jobs(catalog, job_limit, most) is some(cut) {
+    best = shorter(catalog, best, squeezed(catalog, cut, job_limit, most))
+  }
+
+  polished(catalog, best)
 }
 
 // Joining whole matrices is usually cheaper than spreading them, but may use up the best room.

@@ -4,6 +4,7 @@
 import ../model/canonical { Job }
 import ../model/matrix { Matrix }
 import ./axes
+import ./blocks
 import ./catalog { Catalog, JobId, TextSize }
 import ./draft { Draft, are_in, shorter }
 import ./fit
@@ -28,7 +29,10 @@ pub fn propose(wanted: [Job], job_limit: Int, named_axes: [Text] = []) -> Propos
   catalog = Catalog(wanted, named_axes)
   if wanted.is_empty() { return Proposal { catalog, drafts: [], job_limit } }
 
-  drafts = arrange(catalog, catalog.all_jobs(), job_limit, max_levels)
+  var drafts = arrange(catalog, catalog.all_jobs(), job_limit, max_levels)
+
+  // The search goes by guesses, and a full grid must never be longer than its blocks.
+  if blocks.for_all_jobs(catalog, job_limit) is some(cut) { drafts = shorter(catalog, drafts, cut) }
   Proposal { catalog, drafts, job_limit }
 }
 
@@ -73,7 +77,12 @@ fn arrange(catalog: Catalog, jobs: [JobId], job_limit: Int, levels: Levels) -> L
   is_within_limit = jobs.size <= job_limit
   if is_within_limit and whole.is_only_axes() { return [whole] }
 
-  suggestions = partitions.suggest(catalog, jobs, whole, names, job_limit)
+  var suggestions = partitions.suggest(catalog, jobs, whole, names, job_limit)
+  if not is_within_limit and blocks.divide(catalog, whole, job_limit) is some(parts) {
+    // They win a tie, since they leave the least to search.
+    suggestions.insert(0, parts)
+  }
+
   sizes = suggestions.map(parts => parts.sum(part => estimate(catalog, part, job_limit)))
   if is_within_limit and sizes.all(size => size >= whole.size(catalog)) {
     return [fit.thoroughly(catalog, jobs, names)]
@@ -91,11 +100,15 @@ fn arrange(catalog: Catalog, jobs: [JobId], job_limit: Int, levels: Levels) -> L
   }
 }
 
-// Guesses the size of the jobs' text. If they need several matrices, each repeats the axes.
+// Guesses the size of the jobs' text. If they need several matrices, each repeats the axes, or
+// just pieces of them if the jobs can be cut into blocks.
 fn estimate(catalog: Catalog, jobs: [JobId], job_limit: Int) -> TextSize {
   proved require catalog.has_jobs(jobs), job_limit >= 1
 
   draft = fit.quickly(catalog, jobs)
   more_matrices = (jobs.size - 1) / job_limit
-  draft.size(catalog) + F64(more_matrices) * Draft { axes: draft.axes }.size(catalog)
+  if more_matrices == 0 { return draft.size(catalog) }
+
+  repeated = F64(more_matrices) * Draft { axes: draft.axes }.size(catalog)
+  draft.size(catalog) + min(repeated, blocks.added_size(catalog, draft, job_limit) else repeated)
 }

@@ -155,3 +155,13 @@ test "two long axes are cut even if the list has other jobs, or lacks one" {
 
   expect jobmatrix.write(jobmatrix.expand(blocks), 25).size <= text_of(blocks).size
 }
+
+// ## Lookalikes where no even cut gives the fewest matrices
+
+test "an expression doesn't get jobs listed beside settings that the axes determine" {
+  var matrix =
+    with_node("db=mysql,pg,sqlite node=18,20,22,24 os=linux,macos,windows", 22, expression)
+  matrix.include = jobs(["os=windows shell=pwsh", "db=pg port=5432"])
+  text = checked_text(matrix.expand(), :fewest, each(List<Text>(), ["os", "node", "db", "shard"]))
+  expect text.count("matrix:") == 4 and text.size <= 4_000
+}

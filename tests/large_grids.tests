@@ -165,3 +165,42 @@ test "an expression doesn't get jobs listed beside settings that the axes determ
   text = checked_text(matrix.expand(), :fewest, each(List<Text>(), ["os", "node", "db", "shard"]))
   expect text.count("matrix:") == 4 and text.size <= 4_000
 }
+
+// Each grid nearly fills its matrices, but has room to keep all values of `node` together. The
+// search is a heuristic, so the grids are drawn from one seed.
+test "a lookalike doesn't make a drawn grid half as long again as a plain value does" {
+  set_time_limit(120s)
+
+  limit = 64
+  var rng = random.new(1)
+  for _ in 0..40 {
+    line = ["os=linux,windows", "db=my,pg os=linux,macos,windows"][rng.below(2)]
+    nodes = numbers("node", 2 + rng.below(5), from: 20)
+    row_count = (2 + rng.below(4)) * (limit / (axes(nodes)["node"].size + 1))
+    shard_count = row_count / job_count(Matrix { axes: axes(line) })
+    additions = jobs(["os=windows shell=pwsh", "timeout=10"].first_items(rng.below(3)))
+    is_named = rng.below(2) == 0
+    sizes = ["latest", [expression, "20"][rng.below(2)]].map(node => {
+      matrix = Matrix { ..with_node("{line} {nodes}", shard_count, node), include: additions }
+      names = if is_named { matrix.axes.keys() } else { [] }
+      jobmatrix.write(matrix.expand(), limit, :fewest, names).size
+    })
+
+    expect 2 * sizes[1] <= 3 * sizes[0]
+  }
+}
+
+// Matrices with all values of `node` would leave too much room unused, or none for the lint job.
+test "an expression shares its matrices with only some values, if that's the way to fit" {
+  (line, shard_count, odd) = each(
+    ("node=18,20 os=linux,windows", 213, List<Settings>()),
+    (
+      "db=my,pg node=18,20,22,24 os=linux,macos,windows",
+      23,
+      jobs(["db=pg node=18 os=linux shard=lint"]),
+    ),
+  )
+
+  matrix = with_node(line, shard_count, expression)
+  expect checked_text(matrix.expand() + odd, :fewest, matrix.axes.keys()).size <= 3_000
+}

@@ -2,7 +2,7 @@
 // over the others, which matters where a listed job would cost a matrix its axes.
 
 import ./axes
-import ./catalog { Catalog, Entry, JobId, SettingId }
+import ./catalog { Catalog, Entry, JobId, NameId, SettingId }
 import ./draft { Draft, are_in }
 import ./fit
 import ./partitions { Partition }
@@ -16,21 +16,28 @@ pub fn recut(catalog: Catalog, drafts: [Draft], job_limit: Int) -> List<Draft> {
 }
 
 // Cuts a family wherever the limit falls.
-fn cut(catalog: Catalog, family: [JobId], job_limit: Int) -> List<Draft> {
+pub fn cut(catalog: Catalog, family: [JobId], job_limit: Int) -> List<Draft> {
   proved require catalog.has_jobs(family), job_limit >= 1
   claim are_in(result, catalog)
 
-  parts = partitions.cut_up(along_axes(catalog, family), job_limit)
+  parts = partitions.cut_up(along(catalog, family, axis_order(catalog, family)), job_limit)
   parts.map(part => fit.again(catalog, part.sorted(), []))
 }
 
-// Sorts jobs by their axes. The named ones come last, so that neighbors seldom agree on those.
-fn along_axes(catalog: Catalog, jobs: [JobId]) -> List<JobId> {
+// Returns the axes to sort jobs by. The named ones come last, so that neighbors seldom agree on
+// those.
+pub fn axis_order(catalog: Catalog, jobs: [JobId]) -> List<NameId> {
+  proved require catalog.has_jobs(jobs)
+
+  named = axes.candidates(catalog, jobs).filter(name => catalog.named_ids.has(name))
+  axes.unnamed(catalog, jobs) + named
+}
+
+// Sorts jobs by their values for these names.
+pub fn along(catalog: Catalog, jobs: [JobId], names: [NameId]) -> List<JobId> {
   proved require catalog.has_jobs(jobs)
   claim catalog.has_jobs(result)
 
-  named = axes.candidates(catalog, jobs).filter(name => catalog.named_ids.has(name))
-  names = axes.unnamed(catalog, jobs) + named
   var keyed = List<(Entry, JobId)>()
   for job in jobs { keyed.push((catalog.select(job, names), job)) }
   keyed.sorted().map(((_, job)) => job)
@@ -54,7 +61,7 @@ fn families(catalog: Catalog, drafts: [Draft]) -> Partition {
 }
 
 // Returns the expressions, and the settings that would still have lookalikes without those.
-fn awkward_settings(catalog: Catalog, jobs: [JobId]) -> Set<SettingId> {
+pub fn awkward_settings(catalog: Catalog, jobs: [JobId]) -> Set<SettingId> {
   proved require catalog.has_jobs(jobs)
 
   var found = Set<SettingId>()

@@ -7,6 +7,7 @@ import ./fit
 import ./pairing
 import ./pouring
 import ./recutting
+import ./rows
 
 // A thorough fit takes many times as long as a quick one, so only the longest matrices get one.
 const max_polished = 16
@@ -20,6 +21,10 @@ pub fn reduce(catalog: Catalog, drafts: [Draft], job_limit: Int, most: Size) -> 
   afresh = squeezed(catalog, recutting.recut(catalog, drafts, job_limit), job_limit, most)
   var best = shorter(catalog, as_found, afresh)
   if blocks.for_all_jobs(catalog, job_limit, most) is some(cut) {
+    best = shorter(catalog, best, squeezed(catalog, cut, job_limit, most))
+  }
+
+  if rows.for_all_jobs(catalog, job_limit, most) is some(cut) {
     best = shorter(catalog, best, squeezed(catalog, cut, job_limit, most))
   }
 

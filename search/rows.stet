@@ -1,0 +1,157 @@
+// Cuts a grid with lookalikes on an axis so that no entry has to name that axis.
+//
+// A row is the jobs that differ only on the axes with lookalikes. A matrix that takes the same part
+// of some rows can exclude whatever it lacks by the other axes. The lookalikes all go in such
+// matrices, and whatever jobs those leave can be cut anywhere.
+
+import ./axes
+import ./catalog { Catalog, JobId, NameId }
+import ./draft { Draft, are_in }
+import ./fit
+import ./layout
+import ./partitions { Partition }
+import ./recutting
+
+// A matrix that takes the first `width` jobs from each of `height` rows.
+data Shape { width: Size, height: Height }
+
+type Height = Int where it >= 1
+
+// Returns drafts for all of the catalog's jobs, if one of their axes has lookalikes. There are no
+// more than `most` if the rows can be made to fit.
+pub fn for_all_jobs(catalog: Catalog, job_limit: Int, most: Size) -> List<Draft>? {
+  proved require job_limit >= 1
+  claim if result is some(drafts) { are_in(drafts, catalog) }
+
+  if not catalog.has_lookalike_values { return none }
+
+  jobs = catalog.all_jobs()
+  names = recutting.axis_order(catalog, jobs)
+  doubtful = names.filter(name => not layout.lookalikes(catalog, jobs, [name]).is_empty())
+  if doubtful.is_empty() { return none }
+
+  awkward = recutting.awkward_settings(catalog, jobs)
+  with_lookalike =
+    Set.of(jobs.filter(job => catalog.select(job, doubtful).any(id => awkward.has(id))))
+  rows = longest_rows(catalog, jobs, names, doubtful, with_lookalike)
+  row = try rows.first()
+
+  // Part of a row that spans several axes wouldn't be a grid.
+  least_width = if doubtful.size > 1 { row.size } else { row.count(job => with_lookalike.has(job)) }
+  spare_room = F64(most) * F64(job_limit) - F64(jobs.size)
+  shapes = try widest_shapes(rows.size, max(least_width, 1), row.size, job_limit, spare_room)
+  drafts = filled(catalog, rows, shapes)
+  placed = Set.of(drafts.flat_map(draft => draft.jobs()))
+  drafts + recutting.cut(catalog, jobs.filter(job => not placed.has(job)), job_limit)
+}
+
+// Returns the rows in order, each with its lookalikes first. It leaves out any that are shorter
+// than the rest, as an odd job's is.
+fn longest_rows(
+  catalog: Catalog,
+  jobs: [JobId],
+  names: [NameId],
+  doubtful: [NameId],
+  with_lookalike: Set<JobId>,
+) -> Partition {
+  proved require catalog.has_jobs(jobs)
+  claim partitions.is_in(result, catalog)
+
+  clear = names.filter(name => not doubtful.has(name))
+  sorted = recutting.along(catalog, jobs, clear + doubtful)
+  rows = partitions.grouped(sorted, sorted.map(job => catalog.select(job, clear)))
+  longest = rows.map(row => row.size).max()
+  var found = Partition()
+  for row in rows {
+    invariant partitions.is_in(found, catalog)
+
+    if row.size == longest {
+      found.push(row.sorted_by(job => not with_lookalike.has(job)))
+    }
+  }
+
+  found
+}
+
+// Deals the rows out to matrices of these shapes.
+fn filled(catalog: Catalog, rows: Partition, shapes: [Shape]) -> List<Draft> {
+  proved require partitions.is_in(rows, catalog)
+  claim are_in(result, catalog)
+
+  var drafts = List<Draft>(), done = 0
+  for shape in shapes {
+    invariant are_in(drafts, catalog) and 0 <= done <= rows.size
+
+    taken = rows[done..].first_items(shape.height)
+    drafts.push(fitted(catalog, taken, shape.width))
+    done += taken.size
+  }
+
+  drafts
+}
+
+fn fitted(catalog: Catalog, rows: [List<JobId>], width: Size) -> Draft {
+  proved require partitions.is_in(rows, catalog)
+  claim result.is_in(catalog)
+
+  var jobs = List<JobId>()
+  for row in rows {
+    invariant catalog.has_jobs(jobs)
+
+    jobs.extend(row.first_items(width))
+  }
+
+  // A listed job would name every axis, so even rare values stay on theirs.
+  jobs.sort()
+  fit.on_axes(catalog, jobs, axes.guess(catalog, jobs), keeps_rare: true)
+}
+
+// Returns matrices that take part of each row, and are as wide as they can be without leaving more
+// than the spare room unused. If that can't be done, they leave the least that they can.
+fn widest_shapes(
+  row_count: Size,
+  least_width: Size,
+  most_width: Size,
+  job_limit: Int,
+  spare_room: F64,
+) -> List<Shape>? {
+  proved require least_width >= 1, job_limit >= 1
+
+  var full = List<Shape>()
+  for width in reverse least_width..=min(most_width, job_limit) {
+    full.push(Shape { width, height: job_limit / width })
+  }
+
+  // Item n is the least room that n rows can leave unused.
+  var least_unused: List<F64> = [0.0]
+  for left in 1..=row_count {
+    least_unused.push(
+      try full.map(shape => shape.unused_in_all(left, job_limit, least_unused)).min()
+    )
+  }
+
+  var found = List<Shape>(), left = row_count, allowed = max(spare_room, least_unused[row_count])
+  while left > 0 {
+    decreases left
+
+    shape =
+      try full.first_where(each => each.unused_in_all(left, job_limit, least_unused) <= allowed)
+    found.push(shape)
+    allowed -= shape.unused(left, job_limit)
+    left -= min(shape.height, left)
+  }
+
+  found
+}
+
+// The room that the matrix leaves unused, if there are only this many rows left for it.
+fn Shape.unused(self, rows_left: Size, job_limit: Int) -> F64 {
+  F64(job_limit) - F64(@width) * F64(min(@height, rows_left))
+}
+
+// The same, with the least that the matrices after it can leave.
+fn Shape.unused_in_all(self, rows_left: Size, job_limit: Int, least_unused: [F64]) -> F64 {
+  proved require 1 <= rows_left <= least_unused.size
+
+  @unused(rows_left, job_limit) + least_unused[max(rows_left - @height, 0)]
+}

@@ -244,6 +244,13 @@ pub fn Catalog.lookup(self, job: JobId, name: NameId) -> SettingId? {
   if @name_of(id) == name { id } else { none }
 }
 
+// Whether the job has all of these settings.
+pub fn Catalog.matches(self, job: JobId, pattern: [SettingId]) -> Bool {
+  proved require @has_job(job)
+
+  pattern.all(id => @jobs[job].has(id))
+}
+
 // Those of the job's settings that have one of these names.
 pub fn Catalog.select(self, job: JobId, names: [NameId]) -> Entry {
   proved require @has_job(job)

@@ -4,6 +4,7 @@ import ./axes
 import ./catalog { Catalog, JobId, NameId, SettingId }
 import ./draft { Draft, are_in }
 import ./layout
+import ./odd_jobs
 import ./restoring
 
 // A matrix may have this many combinations for each one that's wanted. That bounds the work, both
@@ -110,12 +111,12 @@ pub fn on_axes(
     clear = layout.without_lookalikes(catalog, jobs, names, combinable)
     if clear.size < combinable.size {
       combined = without_rare(catalog, clear, names, keeps_rare)
-      best.improve(catalog, layout.lay_out(catalog, jobs, names, combined))
+      best.improve(catalog, odd_jobs.lay_out(catalog, jobs, names, combined))
     }
   }
 
   combined = without_rare(catalog, combinable, names, keeps_rare)
-  best.improve(catalog, layout.lay_out(catalog, jobs, names, combined))
+  best.improve(catalog, odd_jobs.lay_out(catalog, jobs, names, combined))
   best
 }
 

@@ -1,6 +1,7 @@
 // Shortens a matrix by excluding more than it has to, and listing the wanted jobs that it loses.
 
-import ./catalog { Catalog, Entry, JobId, NameId, SettingId, TextSize }
+import ../model/yaml
+import ./catalog { Catalog, Entry, NameId, SettingId, TextSize }
 import ./draft { Draft }
 import ./layout
 
@@ -19,7 +20,7 @@ pub fn shorten(catalog: Catalog, take draft: Draft, axes: [NameId]) -> Draft {
 
     size_before = draft.size(catalog)
     for pattern in promising_patterns(catalog, draft).first_items(attempts_per_round) {
-      combined = draft.combined.filter(job => not matches(catalog, job, pattern))
+      combined = draft.combined.filter(job => not catalog.matches(job, pattern))
       draft.improve(catalog, layout.lay_out(catalog, jobs, axes, combined))
     }
 
@@ -46,11 +47,16 @@ fn promising_patterns(catalog: Catalog, draft: Draft) -> List<Entry> {
 
   var gains = List<(TextSize, Entry)>()
   for pattern, size in replaced_size {
-    // A single value needs no exclusion, since it can be taken off its axis.
-    var gain = if pattern.size == 1 { size } else { size - catalog.entry_size(pattern) }
+    // A single value needs no exclusion, since it can be taken off its axis. That may leave none.
+    var gain = if pattern.size == 1 {
+      size + catalog.values_size(pattern) + F64(yaml.section_size)
+    } else {
+      size - catalog.entry_size(pattern)
+    }
+
     for job in draft.combined {
       if gain <= 0.0 { break }
-      if matches(catalog, job, pattern) { gain -= catalog.entry_size(catalog.jobs[job]) }
+      if catalog.matches(job, pattern) { gain -= catalog.entry_size(catalog.jobs[job]) }
     }
 
     if gain > 0.0 { gains.push((gain, pattern)) }
@@ -74,10 +80,4 @@ fn broader_patterns(exclusion: [SettingId]) -> Set<Entry> {
 
   patterns.retain(pattern => 0 < pattern.size < exclusion.size)
   patterns
-}
-
-fn matches(catalog: Catalog, job: JobId, pattern: [SettingId]) -> Bool {
-  proved require catalog.has_job(job)
-
-  pattern.all(id => catalog.jobs[job].has(id))
 }

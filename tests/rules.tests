@@ -75,7 +75,7 @@ test "without choices, drawn lists keep their texts" {
   }
 
   expect texts.size <= 77_342
-  expect fnv.hash_32(texts) == 2472482683
+  expect fnv.hash_32(texts) == 2996284813
 }
 
 test "drawn lists of texts get no longer on the whole, with or without the fewest matrices" {

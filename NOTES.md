@@ -12,7 +12,7 @@ They hold with any choice of matrices and axes.
 5. A YAML reader gets back my names and values, each with its type. That covers YAML 1.1, 1.2 and readers that are lax about case, underscores and short dates.
 6. The text is never longer than a plain list of my jobs would be.
 7. My list is refused exactly when the limit, one of its jobs or one of my choices has a fault that README.md lists.
-8. A service that ignores case and type, and evaluates expressions, runs each of my jobs exactly once and no others, whatever the expressions turn out to be.
+8. A service that ignores case and type, and evaluates expressions, runs each of my jobs exactly once and no others, whichever value each expression turns out to be. An expression is taken to stand for one value, so this promises nothing of one that gives a list.
 9. I never get more matrices than I allowed, and I'm told that a number is too few only when no answer could exist.
 10. If the answer that I'd get without choosing a number has few enough matrices, I get that same answer.
 11. When I name the axes, every matrix has exactly those, in my order, or none. In every exclusion and addition my names come first, in my order, and the others follow by their bytes.
@@ -26,7 +26,7 @@ They hold with any choice of matrices and axes.
 - Each matrix is judged by itself. No exclusion or addition gives an axis's name a lookalike of one of that axis's values, so lookalikes may share an axis that no entry names. They don't split a full grid that's within the limit.
 - An axis's name never appears in another case in the same matrix, and `include` and `exclude`, in any case, are never axes.
 - A text that begins with a digit is spelled like a number if, ignoring case and underscores, it's digits with an optional fraction and exponent (`20`, `010`, `3.`, `3.10`, `1_000`, `1234e56`), or `0x`, `0o` or `0b` and digits of that base. YAML 1.1 also takes `0x_` for one. It's spelled like a date if it's four digits, one or two, and one or two, with `-` between them, whether or not there's such a day. So `3.10`, `0X1F`, `1_0e3` and `2027-1-9` have quotes, and `1.75.0` doesn't.
-- Texts are written as they're given. An expression such as `${{ x }}` is left for the service to evaluate. Two jobs that it makes alike both run.
+- Texts are written as they're given. An expression such as `${{ x }}` is left for the service to evaluate, and is never refused as a value, even if it could give a list. Two jobs that it makes alike both run.
 - Axes that I didn't name are in order of their names, by bytes. An axis's values are always sorted: Bools, then numbers, then texts.
 - When I name the axes, a matrix goes without them only where that's shorter, or the search finds no way to have them. In a tie it has them.
 - A name that I give as an axis only has to be in one job. If other jobs spell it in another case, it's still accepted, and those jobs go in a matrix without axes.

@@ -103,9 +103,9 @@ proof fn holds_at_most(given: [List<Settings>], job_limit: Int) {
   if given.size > 0 { holds_at_most(given[..given.size - 1], job_limit) }
 }
 
-// Take a service that compares in upper case, and whose expressions may turn out to be anything.
-// Whenever it finds an entry's setting on an axis, it has found that very name and value. So it
-// excludes no other jobs, and adds settings to no others. This is worded without the rule in
+// Take a service that compares in upper case, and whose expressions may each turn out to be any one
+// value. Whenever it finds an entry's setting on an axis, it has found that very name and value. So
+// it excludes no other jobs, and adds settings to no others. This is worded without the rule in
 // model/lookalikes.stet, so that it doesn't share a mistake there.
 pub proof fn no_entry_hits_another_job(
   jobs: [Settings],

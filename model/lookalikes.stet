@@ -3,7 +3,8 @@
 // A service matches exclusions and additions against the axes, and may compare loosely when it
 // does. GitHub Actions ignores case, and compares values of different types as numbers. So an
 // exclusion of "Debug" could remove "debug" too. It also evaluates expressions first, so one of
-// those could equal any value. Nothing else is ever compared.
+// those could equal any value. It's taken to give one value, and not a list. Nothing else is ever
+// compared.
 
 import unicode
 import ./matrix { Matrix, Settings, Value }

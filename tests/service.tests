@@ -79,7 +79,7 @@ fn expect_runs(jobs: [Settings], see: fn(Value) -> Value) {
   expect wanted.all(job => run.count(other => other == job) == wanted.count(other => other == job))
 }
 
-test "a service runs the wanted jobs, whatever its expressions turn out to be" (
+test "a service runs the wanted jobs, whichever one value each expression turns out to be" (
   seed: u64,
   results: [Row; 2],
 ) {
@@ -117,6 +117,13 @@ test "axes are in order of their bytes, and values go from Bools to numbers to t
 test "an expression is written as it's given" {
   job: Settings = Map.of_pairs([("os", Value.text(`${{ inputs.os }}`))])
   expect jobmatrix.write([job]).contains(`["${{ inputs.os }}"]`)
+}
+
+test "an expression that could give a list goes on an axis like any other" {
+  var matrix = Matrix { axes: samples.axes("node=20,22 os=macos-14") }
+  matrix.axes["os"].push(:text(`${{ fromJSON(vars.RUNNER) }}`))
+  expect jobmatrix.write(matrix.expand())
+    == "matrix:\n  node: [20, 22]\n" + `  os: ["${{ fromJSON(vars.RUNNER) }}", macos-14]` + "\n"
 }
 
 test "an exclusion of one value doesn't remove the job of an expression with that result" {

@@ -1,0 +1,42 @@
+// A service may read a text as a number, so no entry may have to tell the two apart.
+import jobmatrix { Matrix, Settings, Value }
+import ./answers { checked_text }
+import ../model/samples { axes }
+
+// Returns a grid that has the text beside other masks, except on linux.
+fn masks(others: [Value], text: Str) -> List<Settings> {
+  var matrix = Matrix { axes: axes("node=20,22,24 os=linux,macos,windows") }
+  matrix.axes["mask"] = others + [Value.text(text)]
+  matrix.exclude = [Map.of_pairs([("mask", Value.text(text)), ("os", Value.text("linux"))])]
+  matrix.expand()
+}
+
+test "a binary text, or one after a byte order mark, isn't named on an axis that has its number" {
+  (text, number) = each(("0b1", 1), ("0B10", 2), ("\u{feff}1", 1))
+  matrices = jobmatrix.plan(masks([:int(1), :int(2), :int(3)], text))
+  expect not matrices.any(matrix => names_beside(matrix, :text(text), :int(number)))
+  expect not matrices.any(matrix => names_beside(matrix, :int(number), :text(text)))
+}
+
+fn names_beside(matrix: Matrix, named: Value, on_axis: Value) -> Bool {
+  matrix.axes.get("mask") is some(values)
+    and values.has(on_axis)
+    and (matrix.exclude + matrix.include).any(entry => entry.get("mask") == named)
+}
+
+test "keeping 0b1 from 1 takes only one more matrix" {
+  expect checked_text(masks([:int(1), :int(2), :int(3)], "0b1"), :unlimited).size <= 142
+}
+
+test "a text that isn't the same number can still be excluded, and two texts are compared as texts" {
+  (other, text) = each(
+    (Value.int(1), "0b"),
+    (:int(2), "0b2"),
+    (:int(10), "0b10"),
+    (:int(11), "1\u{feff}1"),
+    (:text("1"), "0b1"),
+    (:text("1"), "\u{feff}1"),
+  )
+
+  expect jobmatrix.plan(masks([other, :int(7), :int(8)], text)).map(one => one.exclude.size) == [1]
+}

@@ -18,6 +18,7 @@ They hold with any choice of matrices and axes.
 11. When I name the axes, every matrix has exactly those, in my order, or none. In every exclusion and addition my names come first, in my order, and the others follow by their bytes.
 12. A text has quotes either everywhere or nowhere, whether it's a name or a value, and whatever else is in my list.
 13. A full grid never gets a longer text than cutting one or two of its axes into even pieces would give, whatever its values are, wherever that cut keeps my limit, my choices and the other rules.
+14. No exclusion or addition has to tell a number or a Bool from a text that spells the same number in binary.
 
 ## Other rules
 - The job limit counts the jobs that a matrix finally gives, after its exclusions and additions.

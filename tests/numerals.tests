@@ -40,3 +40,49 @@ test "a text that isn't the same number can still be excluded, and two texts are
 
   expect jobmatrix.plan(masks([other, :int(7), :int(8)], text)).map(one => one.exclude.size) == [1]
 }
+
+table Base | prefix: Str | radix: Int {
+  binary   | "0b"        | 2
+  octal    | "0o"        | 8
+  decimal  | ""          | 10
+  hex      | "0x"        | 16
+}
+
+table Padding     | text: Str {
+  nothing         | ""
+  space           | " "
+  tab             | "\t"
+  no_break_space  | "\u{a0}"
+  byte_order_mark | "\u{feff}"
+}
+
+type Number = Int where 0 <= it <= 1 << 53
+type ZeroCount = Int where 0 <= it <= 70
+
+data Spelling {
+  base: Base,
+  is_upper: Bool,
+  zeros: ZeroCount,
+  before: [Padding; 2],
+  after: [Padding; 2],
+}
+
+fn Spelling.of(self, number: Int) -> Text {
+  digits = "{@base.prefix}{"0".repeat(@zeros)}{number.to_radix(@base.radix, 1)}"
+  cased = if @is_upper { digits.upper_ascii() } else { digits }
+  "{@before[0].text}{@before[1].text}{cased}{@after[0].text}{@after[1].text}"
+}
+
+test "a service that reads a text as the number that it spells runs the wanted jobs" (
+  spelling: Spelling,
+  drawn: Number,
+) {
+  (value, number) = each((Value.int(drawn), Int(drawn)), (:bool(false), 0), (:bool(true), 1))
+  text = spelling.of(number)
+  wanted = masks([value, :int(-1), :int(-2)], text)
+  matrices = jobmatrix.plan(wanted, matrices: each(:unlimited, :fewest))
+  run = samples.as_run(matrices, given => if given == :text(text) { value } else { given })
+  seen = samples.all_as_seen(wanted, given => if given == :text(text) { value } else { given })
+  expect run.size == seen.size
+  expect seen.all(job => run.count(other => other == job) == seen.count(other => other == job))
+}

@@ -24,6 +24,7 @@ They hold with any choice of matrices and axes.
 - The job limit counts the jobs that a matrix finally gives, after its exclusions and additions.
 - "Shorter" means fewer bytes of text, so another matrix costs only its bytes. A split that saves only a few is still made.
 - Two different values are lookalikes if GitHub could take them for equal: `Debug` and `debug`, `1` and `"1"`, `1` and `true`, or an expression and anything else. Case is ignored in every script, so `σ` looks like `ς`, and `ß` like `ss`.
+- A text looks like a number or a Bool if it spells that number in decimal, or as `0x`, `0o` or `0b` and digits of that base, in either case. Spaces and U+FEFF around it are ignored, and a text with nothing else is 0. Two texts are still compared as texts, so `0b1` doesn't look like the text `1`.
 - Each matrix is judged by itself. No exclusion or addition gives an axis's name a lookalike of one of that axis's values, so lookalikes may share an axis that no entry names. They don't split a full grid that's within the limit.
 - An axis's name never appears in another case in the same matrix, and `include` and `exclude`, in any case, are never axes.
 - A text that begins with a digit is spelled like a number if, ignoring case and underscores, it's digits with an optional fraction and exponent (`20`, `010`, `3.`, `3.10`, `1_000`, `1234e56`), or `0x`, `0o` or `0b` and digits of that base. YAML 1.1 also takes `0x_` for one. It's spelled like a date if it's four digits, one or two, and one or two, with `-` between them, whether or not there's such a day. So `3.10`, `0X1F`, `1_0e3` and `2027-1-9` have quotes, and `1.75.0` doesn't.

@@ -70,14 +70,18 @@ pub fn as_number(value: Value) -> F64? {
   match value {
     :bool(flag) => F64(Int(flag))
     :int(number) => F64(number)
-    :text(text) => parse_number(unicode.trim(text).lower_ascii())
+    :text(text) => parse_number(unicode.trim_where(text, c => is_padding(c)).lower_ascii())
   }
 }
+
+// JavaScript skips a byte order mark around a number, though Unicode doesn't call it a space.
+fn is_padding(c: Char) -> Bool { c.is_space() or Int(c) == 0xfeff }
 
 fn parse_number(digits: Str) -> F64? {
   if digits.is_empty() { return 0.0 }
   if digits.strip_prefix("0x") is some(hex) { return F64(try hex.parse_digits(16)) }
   if digits.strip_prefix("0o") is some(octal) { return F64(try octal.parse_digits(8)) }
+  if digits.strip_prefix("0b") is some(binary) { return F64(try binary.parse_digits(2)) }
   digits.to_float()
 }
 

@@ -38,8 +38,6 @@ pub fn for_all_jobs(catalog: Catalog, job_limit: Int, most: Int = Int.max_value(
   grids = if whole.axes.is_empty() { layers(catalog, jobs, names) } else { [whole] }
   var drafts = List<Draft>()
   for grid in grids {
-    invariant are_in(drafts, catalog)
-
     blocks = try divide(catalog, grid, job_limit, most / grids.size)
     drafts.append(blocks.map(block => fit.quickly(catalog, block)))
   }

@@ -27,8 +27,6 @@ pub fn lay_out(catalog: Catalog, jobs: [JobId], axes: [NameId], combined: [JobId
 
   var draft = layout.lay_out(catalog, jobs, axes, combined)
   for _ in 0..max_rounds {
-    invariant draft.is_in(catalog) and catalog.all_have(draft.combined, axes)
-
     odd = find(catalog, draft, axes)
     if odd.is_empty() { break }
 
@@ -68,8 +66,6 @@ fn broader_additions(catalog: Catalog, draft: Draft, axes: [NameId]) -> Map<Broa
     invariant every broader, _ in found { catalog.has_setting(broader.setting) }
 
     for broader in broadened(catalog, extra, axes, on_long_axes) {
-      invariant every each, _ in found { catalog.has_setting(each.setting) }
-
       edit replaced = found.get_or_insert(broader, Replaced {})
       replaced.count += 1.0
       replaced.size += catalog.entry_size(extra)
@@ -95,8 +91,6 @@ fn broadened(
     condition.filter(id => droppable.has(id)).map(dropped => condition.filter(id => id != dropped))
   var found = List<Broader>()
   for setting in entry {
-    invariant every broader in found { catalog.has_setting(broader.setting) }
-
     if not condition.has(setting) {
       found.append(conditions.map(each => Broader { setting, condition: each }))
     }

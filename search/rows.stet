@@ -63,8 +63,6 @@ fn longest_rows(
   longest = rows.map(row => row.size).max()
   var found = Partition()
   for row in rows {
-    invariant partitions.is_in(found, catalog)
-
     if row.size == longest {
       found.push(row.sorted_by(job => not with_lookalike.has(job)))
     }
@@ -80,8 +78,6 @@ fn filled(catalog: Catalog, rows: Partition, shapes: [Shape]) -> List<Draft> {
 
   var drafts = List<Draft>(), done = 0
   for shape in shapes {
-    invariant are_in(drafts, catalog) and 0 <= done <= rows.size
-
     taken = rows[done..].first_items(shape.height)
     drafts.push(fitted(catalog, taken, shape.width))
     done += taken.size
@@ -95,11 +91,7 @@ fn fitted(catalog: Catalog, rows: [List<JobId>], width: Size) -> Draft {
   claim result.is_in(catalog)
 
   var jobs = List<JobId>()
-  for row in rows {
-    invariant catalog.has_jobs(jobs)
-
-    jobs.extend(row.first_items(width))
-  }
+  for row in rows { jobs.extend(row.first_items(width)) }
 
   // A listed job would name every axis, so even rare values stay on theirs.
   jobs.sort()

@@ -43,6 +43,40 @@ test "a matrix with an empty part isn't written" {
   expect to_yaml(Matrix { include: [job("")] }) fails :empty_entry
 }
 
+test "a refusal says which part of the matrix is empty, and an axis comes before an entry" {
+  (matrix, message) = each(
+    (Matrix {}, "the matrix has nothing in it"),
+    (
+      Matrix { axes: samples.axes("os=linux"), include: [job("")] },
+      "an exclusion or an addition has no settings",
+    ),
+    (
+      Matrix { axes: Map.of_pairs([("os", List<Value>())]), include: [job("")] },
+      "the axis os has no values",
+    ),
+  )
+
+  expect to_yaml(matrix) fails reason and "{reason}" == message
+}
+
+test "an exclusion that names no axis is written, and removes no job" {
+  matrix = Matrix { axes: samples.axes("os=linux,macos"), exclude: [job("node=20")] }
+  expect expand([matrix]) == jobs(["os=linux", "os=macos"])
+  expect to_yaml(matrix) == "matrix:\n  os: [linux, macos]\n  exclude:\n    - \{node: 20}\n"
+}
+
+test "a matrix that the caller built isn't checked for lookalikes or large numbers" {
+  matrix = Matrix {
+    axes: samples.axes("mode=debug,Debug seed={1 << 60}"),
+    exclude: [job("mode=debug")],
+  }
+
+  expect expand([matrix]) == [job("mode=Debug seed=1152921504606846976")]
+  expect to_yaml(matrix)
+    == "matrix:\n  mode: [debug, Debug]\n  seed: [1152921504606846976]\n"
+      + "  exclude:\n    - \{mode: debug}\n"
+}
+
 test "a job with two names that differ only in case is refused" {
   wanted = jobs(["os=linux", each("cc=gcc CC=gcc-14", "σ=1 x=1 ς=1", "ß=1 ẞ=1"), ""])
   expect write(wanted) fails :names_alike(1)

@@ -43,6 +43,15 @@ test "a grid with two long axes has both of them cut for the fewest matrices" {
   expect text.count("matrix:") == 40 and text.size <= 6_444
 }
 
+// Blocks of 5 by 5 by 10 would take 3,228 bytes.
+test "a grid with three long axes has all of them cut" {
+  set_time_limit(120s)
+
+  cube = grids([["a", "b", "c"].map(name => numbers(name, 20, from: 1)).join(" ")])
+  text = checked_text(cube, each(:unlimited, :fewest))
+  expect text.count("matrix:") == 32 and text.size <= 3_174
+}
+
 // ## Any full grid
 
 const odd_values: List<Value> = [
@@ -203,4 +212,31 @@ test "an expression shares its matrices with only some values, if that's the way
 
   matrix = with_node(line, shard_count, expression)
   expect checked_text(matrix.expand() + odd, :fewest, matrix.axes.keys()).size <= 3_000
+}
+
+test "lookalikes on two axes don't get a full grid's jobs listed" {
+  line = "db=mysql,pg,MYSQL node=18,20,22,24 os=linux,macos,windows"
+  wanted = with_node(line, 11, expression).expand()
+  expect wanted.size == 495
+
+  text = checked_text(wanted, :fewest)
+  expect text.count("matrix:") == 2 and not text.contains("include:") and text.size <= 386
+}
+
+// README.md gives this as a list that's many times longer with the fewest matrices.
+test "a setting that depends on an axis with an expression is short only with a matrix to spare" {
+  var matrix = Matrix {
+    axes: axes(
+      "db=mysql,pg,sqlite node=18,20,22 os=linux,macos,windows {numbers("shard", 12, from: 1)}"
+    ),
+    include: [job("os=linux shell=bash")],
+  }
+
+  matrix.axes["os"].push(:text(`${{ vars.RUNNER }}`))
+  expect matrix.expand().size == 432
+
+  (count, matrix_count, size) =
+    each((MatrixCount.unlimited, 3, 401), (:at_most(3), 3, 401), (:fewest, 2, 9_347))
+  text = checked_text(matrix.expand(), count)
+  expect text.count("matrix:") == matrix_count and text.size <= size
 }

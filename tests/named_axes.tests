@@ -152,3 +152,8 @@ test "a matrix has the axes where a plain list would be just as long" {
   expect text.size == jobmatrix.to_yaml(jobmatrix.Matrix { include: wanted }).size
   expect text.starts_with("matrix:\n  a: [2, 33]\n")
 }
+
+test "with a limit of one job, each matrix has the named axes, and the matrices are sorted" {
+  expect jobmatrix.write(jobs(["os=linux node=22", "os=linux node=20"]), 1, axes: ["os", "node"])
+    == "matrix:\n  os: [linux]\n  node: [20]\n---\nmatrix:\n  os: [linux]\n  node: [22]\n"
+}

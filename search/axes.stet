@@ -1,6 +1,7 @@
 // Tells the settings that vary on their own from those that other settings determine.
 
 import ./catalog { Catalog, JobId, NameId }
+import ./lookalikes
 
 // Jobs in numbered groups, where those in a group agree on some settings.
 data Grouping { group_of: List<Int>, count: Int }
@@ -45,7 +46,7 @@ pub fn candidates(catalog: Catalog, jobs: [JobId]) -> List<NameId> {
   columns.retain(column => not barred.has(column.name) and 2 * column.job_count > jobs.size)
   ranks = columns.map(
     column => (
-      not catalog.could_confuse(column.values, column.values),
+      not lookalikes.exist_in(catalog, column),
       column.job_count,
       -column.values.size,
       -catalog.axis_size(column.values),

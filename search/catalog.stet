@@ -2,10 +2,9 @@
 // numbers alone. Each kind is numbered in sorted order.
 
 import ../model/canonical { Job, Setting }
-import ../model/lookalikes
 import ../model/matrix { Value }
 import ../model/yaml
-import ./axis_rules
+import ./lookalikes
 
 pub type JobId = Int
 pub type NameId = Int
@@ -42,7 +41,7 @@ pub type Catalog {
   section_names: Set<NameId>,
   // Most lists have neither of these, and so take no time over them.
   has_two_spellings: Bool,
-  pub readonly has_lookalike_values: Bool,
+  pub readonly has_lookalikes: Bool,
   // The axes that the caller named, if any, and their numbers in the same order.
   pub readonly named_axes: List<Text>,
   pub readonly named_ids: List<NameId>,
@@ -77,11 +76,11 @@ pub fn Catalog.new(jobs: [Job], named_axes: [Text] = []) -> Catalog {
     }
 
     name = same_name[0].name
-    folded = axis_rules.without_case(name)
-    if axis_rules.is_section(folded) { section_names.add(names.size) }
+    folded = lookalikes.without_case(name)
+    if folded == "exclude" or folded == "include" { section_names.add(names.size) }
     names.push(Name {
       spelling_group: spelling_groups.position_or_insert(folded, ()),
-      has_lookalikes: axis_rules.has_lookalikes(same_name.map(setting => setting.value())),
+      has_lookalikes: lookalikes.exist_among(same_name.map(setting => setting.value())),
       axis_frame_size: F64(yaml.axis_frame_size(name)),
     })
   }
@@ -94,7 +93,7 @@ pub fn Catalog.new(jobs: [Job], named_axes: [Text] = []) -> Catalog {
   Catalog {
     jobs: jobs.map(job => job.map(setting => ids[setting])),
     has_two_spellings: spelling_groups.size < names.size,
-    has_lookalike_values: names.any(name => name.has_lookalikes),
+    has_lookalikes: names.any(name => name.has_lookalikes),
     named_axes,
     named_ids: named_axes.filter_map(axis => by_name.find_where(run => run[0].name == axis)),
     names,
@@ -187,45 +186,11 @@ pub fn Catalog.barred_names(self, jobs: [JobId]) -> Set<NameId> {
   barred
 }
 
-// Returns those settings of the jobs and the entries whose names have lookalikes, once each.
-pub fn Catalog.doubtful_settings(self, jobs: [JobId], entries: [Entry]) -> List<SettingId> {
-  proved require @has_jobs(jobs), @has_entries(entries)
-  claim @has_settings(result)
-
-  if not @has_lookalike_values { return [] }
-
-  settings = jobs.flat_map(job => @jobs[job]) + entries.flatten()
-  prove @has_settings(settings)
-  var doubtful = settings.filter(id => @names[@name_of(id)].has_lookalikes)
-  doubtful.sort()
-  doubtful.dedup()
-  doubtful
-}
-
-// Whether one of the settings gives the axis's name a lookalike of one of its values.
-pub fn Catalog.could_confuse(self, settings: [SettingId], axis: [SettingId]) -> Bool {
-  proved require @has_settings(settings), axis.size > 0, @has_settings(axis)
-
-  name = @name_of(axis[0])
-  if not @names[name].has_lookalikes { return false }
-
-  named = settings.filter(id => @name_of(id) == name)
-  not named.is_empty() and axis_rules.could_confuse(@values(named), @values(axis))
-}
-
-pub fn Catalog.is_expression(self, id: SettingId) -> Bool {
+// Whether the setting's name has lookalikes anywhere in the whole list.
+pub fn Catalog.may_have_lookalike(self, id: SettingId) -> Bool {
   proved require @has_setting(id)
 
-  lookalikes.is_expression(@setting(id).value())
-}
-
-// Takes settings with one name, and returns those that have a lookalike among the others.
-pub fn Catalog.lookalikes_among(self, settings: [SettingId]) -> List<SettingId> {
-  proved require @has_settings(settings)
-
-  doubtful = settings.filter(id => @names[@name_of(id)].has_lookalikes)
-  index = axis_rules.Index(@values(doubtful))
-  doubtful.filter(id => index.has_lookalike_of(@setting(id).value()))
+  @names[@name_of(id)].has_lookalikes
 }
 
 pub fn Catalog.values(self, ids: [SettingId]) -> List<Value> {

@@ -49,16 +49,6 @@ pub fn Draft.is_only_axes(self) -> Bool {
   @exclusions.is_empty() and @extras.is_empty() and @listed.is_empty()
 }
 
-// Whether an entry gives an axis's name a lookalike of one of that axis's values.
-pub fn Draft.names_a_lookalike(self, catalog: Catalog) -> Bool {
-  proved require @is_in(catalog)
-
-  if not catalog.has_lookalike_values { return false }
-
-  named = catalog.doubtful_settings(@listed, @exclusions + @extras)
-  @axes.any(values => catalog.could_confuse(named, values))
-}
-
 // Becomes the other draft if that's shorter, and returns whether it did.
 pub fn Draft.improve(edit self, catalog: Catalog, take other: Draft) -> ignorable Bool {
   proved require @is_in(catalog), other.is_in(catalog)

@@ -4,6 +4,7 @@ import ./axes
 import ./catalog { Catalog, JobId, NameId, SettingId }
 import ./draft { Draft, are_in }
 import ./layout
+import ./lookalikes
 import ./odd_jobs
 import ./restoring
 
@@ -78,7 +79,8 @@ fn likely_axes(catalog: Catalog, jobs: [JobId]) -> Set<List<NameId>> {
   guess = axes.guess(catalog, jobs).sorted()
   if catalog.has_named_axes() { return Set.of([guess]) }
 
-  clear = guess.filter(name => layout.lookalikes(catalog, jobs, [name]).is_empty())
+  with_lookalikes = lookalikes.names_with_any(catalog, jobs)
+  clear = guess.filter(name => not with_lookalikes.has(name))
   Set.of([guess, clear, axes.widened(catalog, jobs, guess).sorted()])
 }
 
@@ -108,7 +110,7 @@ pub fn on_axes(
 
   var best = Draft { listed: jobs }, combinable = layout.combinable(catalog, jobs, names)
   if lists_lookalikes or catalog.has_named_axes() {
-    clear = layout.without_lookalikes(catalog, jobs, names, combinable)
+    clear = lookalikes.jobs_without_any(catalog, jobs, names, combinable)
     if clear.size < combinable.size {
       combined = without_rare(catalog, clear, names, keeps_rare)
       best.improve(catalog, odd_jobs.lay_out(catalog, jobs, names, combined))

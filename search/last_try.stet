@@ -5,6 +5,7 @@ import ./catalog { Catalog, JobId, NameId }
 import ./draft { Draft }
 import ./fit
 import ./layout
+import ./lookalikes
 import ./partitions
 
 // Returns the draft, or one for the same jobs that has the named axes and is no longer.
@@ -17,7 +18,7 @@ pub fn with_named_axes(catalog: Catalog, take draft: Draft) -> Draft {
   draft.improve(catalog, fit.thoroughly(catalog, jobs, names))
 
   // However sparse the jobs are, one of them or a row of them needs no exclusions.
-  clear = layout.without_lookalikes(catalog, jobs, names, layout.combinable(catalog, jobs, names))
+  clear = lookalikes.jobs_without_any(catalog, jobs, names, layout.combinable(catalog, jobs, names))
   barest_first = clear.map(job => (catalog.jobs[job].size, job)).sorted().map(((_, job)) => job)
   draft.improve(catalog, layout.lay_out(catalog, jobs, names, barest_first.first_items(1)))
   draft.improve(

@@ -1,9 +1,10 @@
 // Writes jobs as one matrix, once its axes have been chosen.
 
-import ./catalog { Catalog, Column, Entry, JobId, NameId, SettingId }
+import ./catalog { Catalog, Column, Entry, JobId, NameId }
 import ./draft { Draft }
 import ./extras
 import ./grid { Cell, Grid, Mark }
+import ./lookalikes
 
 // Each name costs a pass over all the combinations, however few jobs have it. So jobs are listed if
 // the average one has less than this share of the names, unless there are too few for it to matter.
@@ -33,35 +34,6 @@ pub fn combinable(catalog: Catalog, jobs: [JobId], axes: [NameId]) -> List<JobId
   })
 }
 
-// Returns those of the `combined` jobs whose values on the axes have no lookalike in any of the
-// jobs. If all the others are listed, no entry can be misread.
-pub fn without_lookalikes(
-  catalog: Catalog,
-  jobs: [JobId],
-  axes: [NameId],
-  combined: [JobId],
-) -> List<JobId> {
-  proved require catalog.has_jobs(jobs), catalog.all_have(combined, axes)
-  claim catalog.all_have(result, axes)
-
-  found = lookalikes(catalog, jobs, axes)
-  combined.filter(job => not catalog.jobs[job].any(id => found.has(id)))
-}
-
-// Returns those of the jobs' settings on these axes that have a lookalike in another of the jobs.
-pub fn lookalikes(catalog: Catalog, jobs: [JobId], axes: [NameId]) -> Set<SettingId> {
-  proved require catalog.has_jobs(jobs)
-
-  var found = Set<SettingId>()
-  if not catalog.has_lookalike_values { return found }
-
-  for column in catalog.columns(jobs) {
-    if axes.has(column.name) { found.extend(catalog.lookalikes_among(column.values)) }
-  }
-
-  found
-}
-
 // Returns a matrix in which the `combined` jobs are combinations, and the other jobs are listed.
 // They have to be some of those that `combinable` returns. A listed job's combination is excluded.
 // If a service could misread that matrix, all of the jobs are listed.
@@ -77,7 +49,7 @@ pub fn lay_out(catalog: Catalog, jobs: [JobId], axes: [NameId], combined: [JobId
 
   is_combined = Set.of(combined)
   listed = jobs.filter(job => not is_combined.has(job))
-  in_listed = catalog.doubtful_settings(listed, [])
+  in_listed = lookalikes.settings_to_check(catalog, listed, [])
   var on_axes = List<Column>(), determined = List<Column>()
   for column in columns {
     invariant every each in on_axes {
@@ -87,7 +59,8 @@ pub fn lay_out(catalog: Catalog, jobs: [JobId], axes: [NameId], combined: [JobId
     // A setting that all of the combinations share reads best as an axis with one value, unless the
     // caller named the axes.
     is_shared = column.values.size == 1 and column.job_count == combined.size
-    is_safe = not barred.has(column.name) and not catalog.could_confuse(in_listed, column.values)
+    is_safe = not barred.has(column.name)
+      and not lookalikes.could_confuse(catalog, in_listed, column.values)
     if axes.has(column.name) or (is_shared and is_safe and not catalog.has_named_axes()) {
       on_axes.push(column)
     } else {
@@ -110,7 +83,7 @@ pub fn lay_out(catalog: Catalog, jobs: [JobId], axes: [NameId], combined: [JobId
     listed,
   }
 
-  if draft.names_a_lookalike(catalog) { Draft { listed: jobs } } else { draft }
+  if lookalikes.are_named_in(catalog, draft) { Draft { listed: jobs } } else { draft }
 }
 
 fn have_too_many_names(columns: [Column], job_count: Size) -> Bool {

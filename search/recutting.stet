@@ -2,9 +2,10 @@
 // over the others, which matters where a listed job would cost a matrix its axes.
 
 import ./axes
-import ./catalog { Catalog, Entry, JobId, NameId, SettingId }
+import ./catalog { Catalog, Entry, JobId, NameId }
 import ./draft { Draft, are_in }
 import ./fit
+import ./lookalikes
 import ./partitions { Partition }
 
 // Takes drafts for all of the catalog's jobs, and returns others for the same jobs.
@@ -51,24 +52,11 @@ fn families(catalog: Catalog, drafts: [Draft]) -> Partition {
 
   jobs = catalog.all_jobs()
   is_axis = Set.of(drafts.flat_map(draft => draft.axis_names(catalog)))
-  awkward = awkward_settings(catalog, jobs)
+  set_aside = lookalikes.to_set_aside(catalog, jobs)
   keys = jobs.map(job => {
     on_axes = catalog.jobs[job].filter(id => is_axis.has(catalog.name_of(id)))
-    (on_axes.map(id => catalog.name_of(id)), on_axes.filter(id => awkward.has(id)))
+    (on_axes.map(id => catalog.name_of(id)), on_axes.filter(id => set_aside.has(id)))
   })
 
   partitions.grouped(jobs, keys)
-}
-
-// Returns the expressions, and the settings that would still have lookalikes without those.
-pub fn awkward_settings(catalog: Catalog, jobs: [JobId]) -> Set<SettingId> {
-  proved require catalog.has_jobs(jobs)
-
-  var found = Set<SettingId>()
-  for column in catalog.columns(jobs) {
-    found.extend(column.values.filter(id => catalog.is_expression(id)))
-    found.extend(catalog.lookalikes_among(column.values.filter(id => not found.has(id))))
-  }
-
-  found
 }

@@ -8,7 +8,7 @@ import ./axes
 import ./catalog { Catalog, JobId, NameId }
 import ./draft { Draft, are_in }
 import ./fit
-import ./layout
+import ./lookalikes
 import ./partitions { Partition }
 import ./recutting
 
@@ -23,21 +23,22 @@ pub fn for_all_jobs(catalog: Catalog, job_limit: Int, most: Size) -> List<Draft>
   proved require job_limit >= 1
   claim if result is some(drafts) { are_in(drafts, catalog) }
 
-  if not catalog.has_lookalike_values { return none }
+  if not catalog.has_lookalikes { return none }
 
   jobs = catalog.all_jobs()
   names = recutting.axis_order(catalog, jobs)
-  doubtful = names.filter(name => not layout.lookalikes(catalog, jobs, [name]).is_empty())
-  if doubtful.is_empty() { return none }
+  with_any = lookalikes.names_with_any(catalog, jobs)
+  row_axes = names.filter(name => with_any.has(name))
+  if row_axes.is_empty() { return none }
 
-  awkward = recutting.awkward_settings(catalog, jobs)
+  set_aside = lookalikes.to_set_aside(catalog, jobs)
   with_lookalike =
-    Set.of(jobs.filter(job => catalog.select(job, doubtful).any(id => awkward.has(id))))
-  rows = longest_rows(catalog, jobs, names, doubtful, with_lookalike)
+    Set.of(jobs.filter(job => catalog.select(job, row_axes).any(id => set_aside.has(id))))
+  rows = longest_rows(catalog, jobs, names, row_axes, with_lookalike)
   row = try rows.first()
 
   // Part of a row that spans several axes wouldn't be a grid.
-  least_width = if doubtful.size > 1 { row.size } else { row.count(job => with_lookalike.has(job)) }
+  least_width = if row_axes.size > 1 { row.size } else { row.count(job => with_lookalike.has(job)) }
   spare_room = F64(most) * F64(job_limit) - F64(jobs.size)
   shapes = try widest_shapes(rows.size, max(least_width, 1), row.size, job_limit, spare_room)
   drafts = filled(catalog, rows, shapes)
@@ -51,14 +52,14 @@ fn longest_rows(
   catalog: Catalog,
   jobs: [JobId],
   names: [NameId],
-  doubtful: [NameId],
+  row_axes: [NameId],
   with_lookalike: Set<JobId>,
 ) -> Partition {
   proved require catalog.has_jobs(jobs)
   claim partitions.is_in(result, catalog)
 
-  clear = names.filter(name => not doubtful.has(name))
-  sorted = recutting.along(catalog, jobs, clear + doubtful)
+  clear = names.filter(name => not row_axes.has(name))
+  sorted = recutting.along(catalog, jobs, clear + row_axes)
   rows = partitions.grouped(sorted, sorted.map(job => catalog.select(job, clear)))
   longest = rows.map(row => row.size).max()
   var found = Partition()

@@ -4,7 +4,7 @@ import ../model/samples { axes }
 
 test "ordinary values aren't lookalikes" {
   expect not axes("node=18,lts python=3.1,3.10 lint=true,false,2")
-    .any((_, values) => has_lookalikes(values))
+    .any((_, values) => exist_among(values))
 }
 
 test "values that a service could take for equal are lookalikes" {
@@ -21,15 +21,15 @@ test "values that a service could take for equal are lookalikes" {
     [:int(1 << 53), :int((1 << 53) + 1)],
   )
 
-  expect has_lookalikes(values)
-  expect could_confuse(values[..1], values[1..]) and could_confuse(values[1..], values[..1])
-  expect not could_confuse(values[..1], values[..1])
+  expect exist_among(values)
+  expect any_looks_like(values[..1], values[1..]) and any_looks_like(values[1..], values[..1])
+  expect not any_looks_like(values[..1], values[..1])
 }
 
 test "an expression looks like every value but itself" {
   expression = Value.text(each(`${{ inputs.os }}`, `ubuntu-${{ vars.version }}`))
-  expect not could_confuse([expression], [expression])
-  expect could_confuse([expression], [:int(1)]) and could_confuse([:int(1)], [expression])
+  expect not any_looks_like([expression], [expression])
+  expect any_looks_like([expression], [:int(1)]) and any_looks_like([:int(1)], [expression])
 }
 
 test "case is ignored in every character, whichever way a service does that" {
@@ -41,7 +41,7 @@ test "case is ignored in every character, whichever way a service does that" {
   }
 }
 
-const awkward: List<Value> = [
+const tricky_values: List<Value> = [
   :text("σ"),
   :text("ς"),
   :text("Σ"),
@@ -57,18 +57,18 @@ const awkward: List<Value> = [
   :bool(true),
 ]
 
-type Pick = Int where 0 <= it < awkward.size
+type Pick = Int where 0 <= it < tricky_values.size
 
 test "the search and the final check agree on what an entry can't name" (
   named: Pick,
   picks: [Pick; 3],
 ) {
-  axis = Set.of(picks).map(i => copy awkward[i])
+  axis = Set.of(picks).map(i => copy tricky_values[i])
   one = Matrix {
     axes: Map.of_pairs([("a", axis)]),
-    exclude: [Map.of_pairs([("a", awkward[named])])],
+    exclude: [Map.of_pairs([("a", tricky_values[named])])],
   }
 
-  expect could_confuse([awkward[named]], axis) == lookalikes.could_be_misread(one)
-  expect has_lookalikes(axis) == could_confuse(axis, axis)
+  expect any_looks_like([tricky_values[named]], axis) == lookalikes.could_be_misread(one)
+  expect exist_among(axis) == any_looks_like(axis, axis)
 }

@@ -1,23 +1,16 @@
 // Fits jobs into one short matrix.
 
 import ./axes
-import ./catalog { Catalog, JobId, NameId, SettingId }
+import ./catalog { Catalog, JobId, NameId }
 import ./draft { Draft, are_in }
 import ./layout
 import ./lookalikes
 import ./odd_jobs
+import ./rare_values
 import ./restoring
-
-// A matrix may have this many combinations for each one that's wanted. That bounds the work, both
-// here and for the service, and jobs any sparser are nearly always shorter when split or listed.
-const max_combinations_per_job = 32.0
 
 // Each trial fits all of the jobs again, so jobs with very many settings don't get one for each.
 const max_axis_trials = 24
-
-// Dropping one rare value may make just one more rare, all along a chain of thousands. So after
-// this many rounds, each round takes a wider view of what's rare.
-const careful_rounds = 32
 
 // Makes one attempt, on the likeliest axes.
 pub fn quickly(catalog: Catalog, jobs: [JobId]) -> Draft {
@@ -43,7 +36,7 @@ pub fn thoroughly(
     on_axes(catalog, jobs, names, lists_lookalikes: lists_lookalikes),
     names,
   )
-  with_rare = on_axes(catalog, jobs, names, keeps_rare: true, lists_lookalikes: lists_lookalikes)
+  with_rare = on_axes(catalog, jobs, names, rare: :keep, lists_lookalikes: lists_lookalikes)
   best.improve(catalog, restoring.shorten(catalog, with_rare, names))
   best
 }
@@ -102,7 +95,7 @@ pub fn on_axes(
   catalog: Catalog,
   jobs: [JobId],
   names: [NameId],
-  keeps_rare: Bool = false,
+  rare: rare_values.Policy = :drop_if_costly,
   lists_lookalikes: Bool = false,
 ) -> Draft {
   proved require catalog.has_jobs(jobs)
@@ -112,41 +105,14 @@ pub fn on_axes(
   if lists_lookalikes or catalog.has_named_axes() {
     clear = lookalikes.jobs_without_any(catalog, jobs, names, combinable)
     if clear.size < combinable.size {
-      combined = without_rare(catalog, clear, names, keeps_rare)
+      combined = rare_values.drop(catalog, clear, names, rare)
       best.improve(catalog, odd_jobs.lay_out(catalog, jobs, names, combined))
     }
   }
 
-  combined = without_rare(catalog, combinable, names, keeps_rare)
+  combined = rare_values.drop(catalog, combinable, names, rare)
   best.improve(catalog, odd_jobs.lay_out(catalog, jobs, names, combined))
   best
-}
-
-// Drops the jobs that had better be listed.
-fn without_rare(
-  catalog: Catalog,
-  take combined: List<JobId>,
-  names: [NameId],
-  keeps_rare: Bool,
-) -> List<JobId> {
-  proved require catalog.all_have(combined, names)
-  claim catalog.all_have(result, names)
-
-  var rounds = 0
-  while values_to_drop(catalog, combined, names, keeps_rare, rounds) is some(dropped) {
-    invariant catalog.all_have(combined, names)
-    invariant 0 <= rounds <= Size.max_items() - combined.size
-    decreases combined.size
-
-    size_before = combined.size
-    combined.retain(job => not catalog.jobs[job].any(id => dropped.has(id)))
-
-    // This shows that the loop ends even to a check that proves no claims, as `stet add` is.
-    if combined.size == size_before { never }
-    rounds += 1
-  }
-
-  combined
 }
 
 // Tries adding or removing one axis at a time. Other names may then gain or lose their places.
@@ -179,85 +145,4 @@ fn better_axes(
   }
 
   names
-}
-
-// Returns values that use the smallest share of their combinations, or nearly so after many rounds,
-// if their jobs had better be listed. With `keeps_rare`, that's only if there are too many
-// combinations in all. Each job has to have every axis.
-fn values_to_drop(
-  catalog: Catalog,
-  jobs: [JobId],
-  names: [NameId],
-  keeps_rare: Bool,
-  rounds_done: Size,
-) -> Set<SettingId>? {
-  proved require catalog.all_have(jobs, names)
-
-  // Some job always has one of the values, so dropping them makes progress.
-  claim if result is some(dropped) {
-    any job in jobs {
-      any id in catalog.jobs[job] { dropped.has(id) }
-    }
-  }
-
-  tallies = names.map(name => tally(catalog, jobs, name))
-
-  // This is a float because the product may be far too large for an Int.
-  var combinations = 1.0
-  for counts in tallies { combinations *= F64(counts.size) }
-
-  varied = tallies.filter(counts => counts.size > 1)
-  counts = try varied.min_by(each => i128(lowest(each)) * each.size)
-  uses = lowest(counts)
-
-  // A rule of thumb: a value that many jobs share tends to need only a few broad exclusions, so it
-  // can afford to leave more of its combinations unused.
-  is_worth_it = keeps_rare or 2.0 * F64(uses) * F64(uses) >= combinations / F64(counts.size)
-  if is_worth_it and combinations <= max_combinations_per_job * F64(jobs.size) { return none }
-
-  // With hundreds of flags that are each set in one job, a round for each axis would be too slow.
-  tied = varied.filter(other => other.size == counts.size and lowest(other) == uses)
-  prove tied.size > 0 and tallies.has(tied[0]) and lowest(tied[0]) == uses
-  most_uses = i128(uses) + max(rounds_done - careful_rounds, 0)
-  var rarest = Set<SettingId>()
-  for done, other in tied.first_items(max(tied.size / 2, 1)) {
-    invariant if done > 0 {
-      any id, _ in tied[0] { rarest.has(id) }
-    }
-
-    rarest.extend(used_at_most(other, most_uses))
-  }
-
-  prove every id, _ in tied[0] {
-    any job in jobs { catalog.jobs[job].has(id) }
-  }
-
-  rarest
-}
-
-fn used_at_most(counts: Map<SettingId, Int>, most: i128) -> List<SettingId> {
-  claim every id, count in counts {
-    if count <= most { result.has(id) }
-  }
-
-  counts.filter((_, count) => count <= most).keys()
-}
-
-// Counts the jobs that have each of the name's values.
-fn tally(catalog: Catalog, jobs: [JobId], name: NameId) -> Map<SettingId, Int> {
-  proved require catalog.all_have(jobs, [name])
-  claim every id, _ in result {
-    any job in jobs { catalog.jobs[job].has(id) }
-  }
-
-  var counts = Map<SettingId, Int>()
-  for job in jobs { counts.increment(catalog.lookup(job, name) else never) }
-  counts
-}
-
-fn lowest(counts: Map<SettingId, Int>) -> Int {
-  proved require counts.size > 0
-  claim any _, count in counts { count == result }
-
-  counts.values().min() else never
 }

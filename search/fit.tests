@@ -24,7 +24,7 @@ test "a matrix may have 32 combinations for each job, and no more" {
 
 fn fitted_on_all_flags(chains: [Int]) -> Draft {
   catalog = Catalog(canonical.distinct_jobs(samples.chains(chains)))
-  on_axes(catalog, catalog.all_jobs(), List.filled_by(chains.sum(), name => name), keeps_rare: true)
+  on_axes(catalog, catalog.all_jobs(), List.filled_by(chains.sum(), name => name), rare: :keep)
 }
 
 test "a long chain of rare values is dropped, and a grid beside it isn't" {

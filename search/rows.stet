@@ -96,7 +96,7 @@ fn fitted(catalog: Catalog, rows: [List<JobId>], width: Size) -> Draft {
 
   // A listed job would name every axis, so even rare values stay on theirs.
   jobs.sort()
-  fit.on_axes(catalog, jobs, axes.guess(catalog, jobs), keeps_rare: true)
+  fit.on_axes(catalog, jobs, axes.guess(catalog, jobs), rare: :keep)
 }
 
 // Returns matrices that take part of each row, and are as wide as they can be without leaving more

@@ -105,14 +105,27 @@ pub fn on_axes(
   if lists_lookalikes or catalog.has_named_axes() {
     clear = lookalikes.jobs_without_any(catalog, jobs, names, combinable)
     if clear.size < combinable.size {
-      combined = rare_values.drop(catalog, clear, names, rare)
-      best.improve(catalog, odd_jobs.lay_out(catalog, jobs, names, combined))
+      best.improve(catalog, combining(catalog, jobs, names, clear, rare))
     }
   }
 
-  combined = rare_values.drop(catalog, combinable, names, rare)
-  best.improve(catalog, odd_jobs.lay_out(catalog, jobs, names, combined))
+  best.improve(catalog, combining(catalog, jobs, names, combinable, rare))
   best
+}
+
+// Makes combinations of the candidates, apart from those that are rare or odd, and lists the rest.
+fn combining(
+  catalog: Catalog,
+  jobs: [JobId],
+  names: [NameId],
+  take candidates: List<JobId>,
+  rare: rare_values.Policy,
+) -> Draft {
+  proved require catalog.has_jobs(jobs), catalog.all_have(candidates, names)
+  claim result.is_in(catalog), catalog.all_have(result.combined, names)
+
+  combined = rare_values.drop(catalog, candidates, names, rare)
+  odd_jobs.shorten(catalog, layout.lay_out(catalog, jobs, names, combined), names)
 }
 
 // Tries adding or removing one axis at a time. Other names may then gain or lose their places.

@@ -20,18 +20,18 @@ data Broader { setting: SettingId, condition: Entry }
 // The additions that it could replace.
 data Replaced { count: F64 = 0.0, size: TextSize = 0.0 }
 
-// Does as `layout.lay_out` does, but also lists some of the `combined` jobs if that's shorter.
-pub fn lay_out(catalog: Catalog, jobs: [JobId], axes: [NameId], combined: [JobId]) -> Draft {
-  proved require catalog.has_jobs(jobs), catalog.all_have(combined, axes)
+// Returns the draft, or a shorter one that lists some of its combinations. It has to have been laid
+// out on these axes.
+pub fn shorten(catalog: Catalog, take draft: Draft, axes: [NameId]) -> Draft {
+  proved require draft.is_in(catalog), catalog.all_have(draft.combined, axes)
   claim result.is_in(catalog), catalog.all_have(result.combined, axes)
 
-  var draft = layout.lay_out(catalog, jobs, axes, combined)
   for _ in 0..max_rounds {
     odd = find(catalog, draft, axes)
     if odd.is_empty() { break }
 
     regular = draft.combined.filter(job => not odd.has(job))
-    if not draft.improve(catalog, layout.lay_out(catalog, jobs, axes, regular)) { break }
+    if not draft.improve(catalog, layout.lay_out(catalog, draft.jobs(), axes, regular)) { break }
   }
 
   draft

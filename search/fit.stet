@@ -2,7 +2,7 @@
 
 import ./axes
 import ./catalog { Catalog, JobId, NameId }
-import ./draft { Draft, are_in }
+import ./draft { Draft }
 import ./layout
 import ./lookalikes
 import ./odd_jobs
@@ -39,42 +39,6 @@ pub fn thoroughly(
   with_rare = on_axes(catalog, jobs, names, rare: :keep, lists_lookalikes: lists_lookalikes)
   best.improve(catalog, restoring.shorten(catalog, with_rare, names))
   best
-}
-
-// Fits jobs that have to share a matrix. It also tries the axes that some of them had before, both
-// with just the combinations that those had, and with any that fit.
-pub fn again(catalog: Catalog, jobs: [JobId], earlier: [Draft]) -> Draft {
-  proved require catalog.has_jobs(jobs), are_in(earlier, catalog)
-  claim result.is_in(catalog)
-
-  var best = Draft { listed: jobs }, trials = likely_axes(catalog, jobs)
-  for draft in earlier {
-    if draft.axes.is_empty() { continue }
-
-    names = draft.axis_names(catalog)
-    was_combined = Set.of(draft.combined)
-    combined = layout.combinable(catalog, jobs, names).filter(job => was_combined.has(job))
-    best.improve(catalog, layout.lay_out(catalog, jobs, names, combined))
-    trials.put(names)
-  }
-
-  for names in trials {
-    best.improve(catalog, on_axes(catalog, jobs, names, lists_lookalikes: true))
-  }
-
-  best
-}
-
-// Returns the guess, and variations that may get around lookalikes and odd jobs. Each is sorted.
-fn likely_axes(catalog: Catalog, jobs: [JobId]) -> Set<List<NameId>> {
-  proved require catalog.has_jobs(jobs)
-
-  guess = axes.guess(catalog, jobs).sorted()
-  if catalog.has_named_axes() { return Set.of([guess]) }
-
-  with_lookalikes = lookalikes.names_with_any(catalog, jobs)
-  clear = guess.filter(name => not with_lookalikes.has(name))
-  Set.of([guess, clear, axes.widened(catalog, jobs, guess).sorted()])
 }
 
 // Returns the draft, or a shorter one for the same jobs.

@@ -34,13 +34,3 @@ test "a long chain of rare values is dropped, and a grid beside it isn't" {
   expect on_axes(catalog, catalog.all_jobs(), [0, 1]).to_matrix(catalog)
     == Matrix { axes: grid.axes, include: chain }
 }
-
-test "a name stays off the axes if its lookalikes would take all of the jobs off them" {
-  shards = List.filled_by(5, i => samples.job("mode=debug shard={i}"))
-  stray = samples.job("mode=Debug shard=4")
-  catalog = Catalog(canonical.distinct_jobs(shards + [stray]))
-  expect again(catalog, catalog.all_jobs(), []).to_matrix(catalog) == Matrix {
-    axes: samples.axes("shard=0,1,2,3"),
-    include: [samples.job("mode=debug"), stray, shards[4]],
-  }
-}

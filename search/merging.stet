@@ -2,7 +2,7 @@
 
 import ./catalog { Catalog }
 import ./draft { Draft, are_in }
-import ./fit
+import ./joining
 
 // A matrix is tried with only this many others, so that the work doesn't grow with their square.
 const max_partners = 8
@@ -25,7 +25,7 @@ pub fn merge(catalog: Catalog, take drafts: List<Draft>, job_limit: Int) -> List
       if partner.job_count() + draft.job_count() > job_limit { continue }
 
       tried += 1
-      joined = join(catalog, partner, draft)
+      joined = joining.voluntary(catalog, partner, draft)
       saving = partner.size(catalog) + draft.size(catalog) - joined.size(catalog)
       if saving > best_saving {
         best = (i, joined)
@@ -37,15 +37,4 @@ pub fn merge(catalog: Catalog, take drafts: List<Draft>, job_limit: Int) -> List
   }
 
   merged
-}
-
-fn join(catalog: Catalog, first: Draft, second: Draft) -> Draft {
-  proved require first.is_in(catalog), second.is_in(catalog)
-  claim result.is_in(catalog)
-
-  jobs = (first.jobs() + second.jobs()).sorted()
-  var best = fit.quickly(catalog, jobs)
-  best.improve(catalog, fit.on_axes(catalog, jobs, first.axis_names(catalog)))
-  best.improve(catalog, fit.on_axes(catalog, jobs, second.axis_names(catalog)))
-  best
 }

@@ -1,3 +1,4 @@
+import ./fit
 import ../model/canonical
 import ../model/matrix { Matrix }
 import ../model/samples { axes, jobs }

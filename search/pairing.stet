@@ -2,7 +2,7 @@
 
 import ./catalog { Catalog, JobId, TextSize }
 import ./draft { Draft, are_in }
-import ./fit
+import ./joining
 
 // Each matrix is tried with only a few of those after it, so that the work doesn't grow with their
 // square. It gets more partners while there are fewer pairs than this in all.
@@ -24,7 +24,12 @@ type DraftKey = (JobId?, Int)
 
 // Returns drafts for the same jobs. There are more than `most` only if it finds no more pairs that
 // are within the limit.
-pub fn join(catalog: Catalog, take drafts: List<Draft>, job_limit: Int, most: Size) -> List<Draft> {
+pub fn pair_up(
+  catalog: Catalog,
+  take drafts: List<Draft>,
+  job_limit: Int,
+  most: Size,
+) -> List<Draft> {
   proved require are_in(drafts, catalog)
   claim are_in(result, catalog)
 
@@ -75,7 +80,8 @@ fn cheapest_first(
 
       tried += 1
       cost = costs.get_or_insert_by((keys[first], keys[second]), () => {
-        joined(catalog, draft, partner).size(catalog) - draft.size(catalog) - partner.size(catalog)
+        joined = joining.forced(catalog, [draft, partner])
+        joined.size(catalog) - draft.size(catalog) - partner.size(catalog)
       })
 
       pairs.push(Pair { first, second, cost })
@@ -99,7 +105,7 @@ fn join_first(catalog: Catalog, drafts: [Draft], pairs: [Pair], count: Int) -> L
     if used.has(pair.first) or used.has(pair.second) { continue }
 
     used.extend([pair.first, pair.second])
-    found.push(joined(catalog, drafts[pair.first], drafts[pair.second]))
+    found.push(joining.forced(catalog, [drafts[pair.first], drafts[pair.second]]))
   }
 
   for i, draft in drafts {
@@ -109,13 +115,6 @@ fn join_first(catalog: Catalog, drafts: [Draft], pairs: [Pair], count: Int) -> L
   }
 
   found
-}
-
-fn joined(catalog: Catalog, first: Draft, second: Draft) -> Draft {
-  proved require first.is_in(catalog), second.is_in(catalog)
-  claim result.is_in(catalog)
-
-  fit.again(catalog, (first.jobs() + second.jobs()).sorted(), [first, second])
 }
 
 spec fn are_within(pairs: [Pair], draft_count: Int) -> Bool {

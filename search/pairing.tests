@@ -1,3 +1,4 @@
+import ./fit
 import ../model/canonical
 import ../model/samples { grids }
 
@@ -10,7 +11,7 @@ fn job_counts(lines: [Str], job_limit: Int, most: Size) -> List<Int> {
     fit.quickly(catalog, catalog.all_jobs().filter(job => own.has(forms[job])))
   })
 
-  join(catalog, drafts, job_limit, most).map(draft => draft.job_count()).sorted()
+  pair_up(catalog, drafts, job_limit, most).map(draft => draft.job_count()).sorted()
 }
 
 test "the cheapest pair within the limit is joined, and no more pairs than are needed" {

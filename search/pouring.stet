@@ -2,7 +2,7 @@
 
 import ./catalog { Catalog, JobId }
 import ./draft { Draft, are_in }
-import ./fit
+import ./joining
 
 // Returns at most `most` drafts, which have the same jobs if that many can hold them. The fullest
 // are kept, and those that take the others' jobs most cheaply are filled first.
@@ -45,5 +45,5 @@ fn with_guests(catalog: Catalog, host: Draft, guests: [JobId]) -> Draft {
   claim result.is_in(catalog)
 
   if guests.is_empty() { return host }
-  fit.again(catalog, (host.jobs() + guests).sorted(), [host])
+  joining.forced(catalog, [host], guests)
 }

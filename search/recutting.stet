@@ -4,7 +4,7 @@
 import ./axes
 import ./catalog { Catalog, Entry, JobId, NameId }
 import ./draft { Draft, are_in }
-import ./fit
+import ./joining
 import ./lookalikes
 import ./partitions { Partition }
 
@@ -22,7 +22,7 @@ pub fn cut(catalog: Catalog, family: [JobId], job_limit: Int) -> List<Draft> {
   claim are_in(result, catalog)
 
   parts = partitions.cut_up(along(catalog, family, axis_order(catalog, family)), job_limit)
-  parts.map(part => fit.again(catalog, part.sorted(), []))
+  parts.map(part => joining.forced(catalog, [], part))
 }
 
 // Returns the axes to sort jobs by. The named ones come last, so that neighbors seldom agree on

@@ -37,7 +37,7 @@ fn squeezed(catalog: Catalog, drafts: [Draft], job_limit: Int, most: Size) -> Li
   claim are_in(result, catalog)
 
   poured = pouring.pour(catalog, drafts, job_limit, most)
-  paired = pairing.join(catalog, drafts, job_limit, most)
+  paired = pairing.pair_up(catalog, drafts, job_limit, most)
   if paired.size == drafts.size { return poured }
   shorter(catalog, poured, pouring.pour(catalog, paired, job_limit, most))
 }

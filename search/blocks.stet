@@ -6,7 +6,7 @@
 import ./axes
 import ./catalog { Catalog, JobId, NameId, SettingId, TextSize }
 import ./draft { Draft, are_in }
-import ./fit
+import ./fit { Batch }
 import ./partitions { Partition }
 
 // Blocks are sized as if they were full, so a sparser grid would leave most of their room unused.
@@ -34,7 +34,7 @@ pub fn for_all_jobs(catalog: Catalog, job_limit: Int, most: Int = Int.max_value(
 
   jobs = catalog.all_jobs()
   names = axes.guess(catalog, jobs)
-  whole = fit.on_axes(catalog, jobs, names)
+  whole = fit.on_axes(catalog, Batch(jobs), names)
   grids = if whole.axes.is_empty() { layers(catalog, jobs, names) } else { [whole] }
   var drafts = List<Draft>()
   for grid in grids {
@@ -52,7 +52,7 @@ fn layers(catalog: Catalog, jobs: [JobId], names: [NameId]) -> List<Draft> {
   claim are_in(result, catalog)
 
   off_axes = jobs.map(job => catalog.jobs[job].filter(id => not names.has(catalog.name_of(id))))
-  partitions.grouped(jobs, off_axes).map(layer => fit.on_axes(catalog, layer, names))
+  partitions.grouped(jobs, off_axes).map(layer => fit.on_axes(catalog, Batch(layer), names))
 }
 
 // Divides the grid's combinations by the shortest cut into at most `most` blocks, if there's one.

@@ -1,4 +1,5 @@
-// Fits jobs into one short matrix.
+// Makes one attempt to fit jobs into one matrix, by choosing which of them are combinations of the
+// axes. refining.stet compares many such attempts.
 
 import ./axes
 import ./catalog { Catalog, JobId, NameId }
@@ -7,66 +8,39 @@ import ./layout
 import ./lookalikes
 import ./odd_jobs
 import ./rare_values
-import ./restoring
 
-// Each trial fits all of the jobs again, so jobs with very many settings don't get one for each.
-const max_axis_trials = 24
+// Jobs that are to be fitted into one matrix.
+pub type Batch { pub readonly jobs: [JobId], can_be_split: Bool }
 
-// Makes one attempt, on the likeliest axes.
+// The search may yet split these jobs, which is usually the best way to part their lookalikes.
+pub fn Batch.new(jobs: [JobId]) -> Batch { Batch { jobs, can_be_split: true } }
+
+// These jobs have to share a matrix, so it's also worth trying to list those that have lookalikes.
+pub fn Batch.inseparable(jobs: [JobId]) -> Batch { Batch { jobs, can_be_split: false } }
+
+// Uses the likeliest axes.
 pub fn quickly(catalog: Catalog, jobs: [JobId]) -> Draft {
   proved require catalog.has_jobs(jobs)
   claim result.is_in(catalog)
 
-  on_axes(catalog, jobs, axes.guess(catalog, jobs))
+  on_axes(catalog, Batch(jobs), axes.guess(catalog, jobs))
 }
 
-// Starts from these axes, and keeps making changes while they shorten the matrix.
-pub fn thoroughly(
-  catalog: Catalog,
-  jobs: [JobId],
-  first_axes: [NameId],
-  lists_lookalikes: Bool = false,
-) -> Draft {
-  proved require catalog.has_jobs(jobs)
-  claim result.is_in(catalog)
-
-  names = better_axes(catalog, jobs, first_axes, lists_lookalikes)
-  var best = restoring.shorten(
-    catalog,
-    on_axes(catalog, jobs, names, lists_lookalikes: lists_lookalikes),
-    names,
-  )
-  with_rare = on_axes(catalog, jobs, names, rare: :keep, lists_lookalikes: lists_lookalikes)
-  best.improve(catalog, restoring.shorten(catalog, with_rare, names))
-  best
-}
-
-// Returns the draft, or a shorter one for the same jobs.
-pub fn polish(catalog: Catalog, take draft: Draft) -> Draft {
-  proved require draft.is_in(catalog)
-  claim result.is_in(catalog)
-
-  jobs = draft.jobs()
-  names = if draft.axes.is_empty() { axes.guess(catalog, jobs) } else { draft.axis_names(catalog) }
-  draft.improve(catalog, thoroughly(catalog, jobs, names, lists_lookalikes: true))
-  draft
-}
-
-// Returns a matrix with these axes, or else a plain list if that's as short. Lookalikes that an
-// entry would name are usually best split up. Where that may not be done, `lists_lookalikes` also
-// tries taking them off the axes. That's always tried if the caller named the axes.
+// Returns a matrix with these axes, or else a plain list if that's as short.
 pub fn on_axes(
   catalog: Catalog,
-  jobs: [JobId],
+  batch: Batch,
   names: [NameId],
   rare: rare_values.Policy = :drop_if_costly,
-  lists_lookalikes: Bool = false,
 ) -> Draft {
-  proved require catalog.has_jobs(jobs)
+  proved require catalog.has_jobs(batch.jobs)
   claim result.is_in(catalog), catalog.all_have(result.combined, names)
 
+  jobs = batch.jobs
   var best = Draft { listed: jobs }, combinable = layout.combinable(catalog, jobs, names)
-  if lists_lookalikes or catalog.has_named_axes() {
+
+  // Named axes can't be swapped for others without lookalikes, so listing is always tried then.
+  if not batch.can_be_split or catalog.has_named_axes() {
     clear = lookalikes.jobs_without_any(catalog, jobs, names, combinable)
     if clear.size < combinable.size {
       best.improve(catalog, combining(catalog, jobs, names, clear, rare))
@@ -90,36 +64,4 @@ fn combining(
 
   combined = rare_values.drop(catalog, candidates, names, rare)
   odd_jobs.shorten(catalog, layout.lay_out(catalog, jobs, names, combined), names)
-}
-
-// Tries adding or removing one axis at a time. Other names may then gain or lose their places.
-fn better_axes(
-  catalog: Catalog,
-  jobs: [JobId],
-  first_axes: [NameId],
-  lists_lookalikes: Bool,
-) -> List<NameId> {
-  proved require catalog.has_jobs(jobs)
-
-  if catalog.has_named_axes() { return first_axes }
-
-  var names = copy first_axes
-  var best = on_axes(catalog, jobs, names, lists_lookalikes: lists_lookalikes)
-  var allowed = axes.candidates(catalog, jobs)
-  for name in allowed.first_items(max_axis_trials).list() {
-    others = allowed.filter(other => other != name)
-    is_axis = names.has(name)
-    trial = if is_axis {
-      axes.independent(catalog, jobs, others)
-    } else {
-      axes.independent(catalog, jobs, names, beside: [name])
-    }
-
-    if best.improve(catalog, on_axes(catalog, jobs, trial, lists_lookalikes: lists_lookalikes)) {
-      names = trial
-      if is_axis { allowed = others }
-    }
-  }
-
-  names
 }

@@ -2,20 +2,6 @@ import ../model/canonical
 import ../model/matrix { Matrix }
 import ../model/samples
 
-test "a setting that tells only two jobs apart doesn't become an axis" {
-  matrix = Matrix {
-    axes: samples.axes("a=1,2,3 b=1,2,3"),
-    exclude: [samples.job("a=3 b=3")],
-    include: samples.jobs([
-      "image=old", "a=2 image=new", "a=3 b=3 image=old", "a=3 b=3 image=test",
-    ]),
-  }
-
-  catalog = Catalog(canonical.distinct_jobs(matrix.expand()))
-  jobs = catalog.all_jobs()
-  expect thoroughly(catalog, jobs, axes.guess(catalog, jobs)).to_matrix(catalog) == matrix
-}
-
 test "a matrix may have 32 combinations for each job, and no more" {
   // Ten flags have 1,024 combinations. These are 32 of them, and then 27.
   expect fitted_on_all_flags([3, 7]).listed.is_empty()
@@ -24,13 +10,18 @@ test "a matrix may have 32 combinations for each job, and no more" {
 
 fn fitted_on_all_flags(chains: [Int]) -> Draft {
   catalog = Catalog(canonical.distinct_jobs(samples.chains(chains)))
-  on_axes(catalog, catalog.all_jobs(), List.filled_by(chains.sum(), name => name), rare: :keep)
+  on_axes(
+    catalog,
+    Batch(catalog.all_jobs()),
+    List.filled_by(chains.sum(), name => name),
+    rare: :keep,
+  )
 }
 
 test "a long chain of rare values is dropped, and a grid beside it isn't" {
   grid = Matrix { axes: samples.axes("a=0,1,2,3,4,5,6,7,8,9 b=0,1,2,3,4,5,6,7,8,9") }
   chain = List.filled_by(400, i => samples.job("a={100 + i / 2} b={101 + i / 2 + i % 2}"))
   catalog = Catalog(canonical.distinct_jobs(grid.expand() + chain))
-  expect on_axes(catalog, catalog.all_jobs(), [0, 1]).to_matrix(catalog)
+  expect on_axes(catalog, Batch(catalog.all_jobs()), [0, 1]).to_matrix(catalog)
     == Matrix { axes: grid.axes, include: chain }
 }

@@ -8,7 +8,7 @@
 import ./axes
 import ./catalog { Catalog, JobId, NameId }
 import ./draft { Draft, are_in }
-import ./fit
+import ./fit { Batch }
 import ./layout
 import ./lookalikes
 
@@ -19,8 +19,8 @@ pub fn voluntary(catalog: Catalog, first: Draft, second: Draft) -> Draft {
 
   jobs = (first.jobs() + second.jobs()).sorted()
   var best = fit.quickly(catalog, jobs)
-  best.improve(catalog, fit.on_axes(catalog, jobs, first.axis_names(catalog)))
-  best.improve(catalog, fit.on_axes(catalog, jobs, second.axis_names(catalog)))
+  best.improve(catalog, fit.on_axes(catalog, Batch(jobs), first.axis_names(catalog)))
+  best.improve(catalog, fit.on_axes(catalog, Batch(jobs), second.axis_names(catalog)))
   best
 }
 
@@ -43,7 +43,7 @@ pub fn forced(catalog: Catalog, drafts: [Draft], loose_jobs: [JobId] = []) -> Dr
   }
 
   for names in trials {
-    best.improve(catalog, fit.on_axes(catalog, jobs, names, lists_lookalikes: true))
+    best.improve(catalog, fit.on_axes(catalog, Batch.inseparable(jobs), names))
   }
 
   best

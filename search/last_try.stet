@@ -3,10 +3,11 @@
 
 import ./catalog { Catalog, JobId, NameId }
 import ./draft { Draft }
-import ./fit
+import ./fit { Batch }
 import ./layout
 import ./lookalikes
 import ./partitions
+import ./refining
 
 // Returns the draft, or one for the same jobs that has the named axes and is no longer.
 pub fn with_named_axes(catalog: Catalog, take draft: Draft) -> Draft {
@@ -15,7 +16,7 @@ pub fn with_named_axes(catalog: Catalog, take draft: Draft) -> Draft {
 
   jobs = draft.jobs()
   names = catalog.named_ids
-  draft.improve(catalog, fit.thoroughly(catalog, jobs, names))
+  draft.improve(catalog, refining.refine(catalog, Batch(jobs), names))
 
   // However sparse the jobs are, one of them or a row of them needs no exclusions.
   clear = lookalikes.jobs_without_any(catalog, jobs, names, layout.combinable(catalog, jobs, names))

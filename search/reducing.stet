@@ -1,16 +1,18 @@
 // Looks for the shortest way to make do with fewer matrices than the search would like.
 
+import ./axes
 import ./blocks
 import ./catalog { Catalog }
 import ./draft { Draft, are_in, shorter }
-import ./fit
+import ./fit { Batch }
 import ./pairing
 import ./pouring
 import ./recutting
+import ./refining
 import ./rows
 
-// A thorough fit takes many times as long as a quick one, so only the longest matrices get one.
-const max_polished = 16
+// Refining is slow, so it's only done for this many of the longest matrices.
+const max_refined = 16
 
 // Returns at most `most` drafts, which have the same jobs if that many can hold them.
 pub fn reduce(catalog: Catalog, drafts: [Draft], job_limit: Int, most: Size) -> List<Draft> {
@@ -28,7 +30,7 @@ pub fn reduce(catalog: Catalog, drafts: [Draft], job_limit: Int, most: Size) -> 
     best = shorter(catalog, best, squeezed(catalog, cut, job_limit, most))
   }
 
-  polished(catalog, best)
+  with_longest_refined(catalog, best)
 }
 
 // Joining whole matrices is usually cheaper than spreading them, but may use up the best room.
@@ -42,15 +44,26 @@ fn squeezed(catalog: Catalog, drafts: [Draft], job_limit: Int, most: Size) -> Li
   shorter(catalog, poured, pouring.pour(catalog, paired, job_limit, most))
 }
 
-fn polished(catalog: Catalog, drafts: [Draft]) -> List<Draft> {
+fn with_longest_refined(catalog: Catalog, drafts: [Draft]) -> List<Draft> {
   proved require are_in(drafts, catalog)
   claim are_in(result, catalog)
 
   by_size = drafts.map(draft => (draft.size(catalog), draft)).sorted_by(((size, _)) => -size)
   var found = List<Draft>()
   for i, (_, draft) in by_size {
-    found.push(if i < max_polished { fit.polish(catalog, draft) } else { draft })
+    found.push(if i < max_refined { refined(catalog, draft) } else { draft })
   }
 
   found
+}
+
+// Returns the draft, or a shorter one for the same jobs.
+fn refined(catalog: Catalog, take draft: Draft) -> Draft {
+  proved require draft.is_in(catalog)
+  claim result.is_in(catalog)
+
+  jobs = draft.jobs()
+  names = if draft.axes.is_empty() { axes.guess(catalog, jobs) } else { draft.axis_names(catalog) }
+  draft.improve(catalog, refining.refine(catalog, Batch.inseparable(jobs), names))
+  draft
 }

@@ -7,7 +7,7 @@
 import ./axes
 import ./catalog { Catalog, JobId, NameId }
 import ./draft { Draft, are_in }
-import ./fit
+import ./fit { Batch }
 import ./lookalikes
 import ./partitions { Partition }
 import ./recutting
@@ -96,7 +96,7 @@ fn fitted(catalog: Catalog, rows: [List<JobId>], width: Size) -> Draft {
 
   // A listed job would name every axis, so even rare values stay on theirs.
   jobs.sort()
-  fit.on_axes(catalog, jobs, axes.guess(catalog, jobs), rare: :keep)
+  fit.on_axes(catalog, Batch(jobs), axes.guess(catalog, jobs), rare: :keep)
 }
 
 // Returns matrices that take part of each row, and are as wide as they can be without leaving more

@@ -7,11 +7,12 @@ import ./axes
 import ./blocks
 import ./catalog { Catalog, JobId, TextSize }
 import ./draft { Draft, are_in, shorter }
-import ./fit
+import ./fit { Batch }
 import ./last_try
 import ./merging
 import ./partitions
 import ./reducing
+import ./refining
 
 // Splitting off a few jobs at a time could take as many levels as there are jobs. Below this
 // level, jobs are only cut up to fit the limit.
@@ -73,7 +74,7 @@ fn arrange(catalog: Catalog, jobs: [JobId], job_limit: Int, levels: Levels) -> L
   }
 
   names = axes.guess(catalog, jobs)
-  whole = fit.on_axes(catalog, jobs, names)
+  whole = fit.on_axes(catalog, Batch(jobs), names)
   is_within_limit = jobs.size <= job_limit
   if is_within_limit and whole.is_only_axes() { return [whole] }
 
@@ -85,7 +86,7 @@ fn arrange(catalog: Catalog, jobs: [JobId], job_limit: Int, levels: Levels) -> L
 
   sizes = suggestions.map(parts => parts.sum(part => estimate(catalog, part, job_limit)))
   if is_within_limit and sizes.all(size => size >= whole.size(catalog)) {
-    return [fit.thoroughly(catalog, jobs, names)]
+    return [refining.refine(catalog, Batch(jobs), names)]
   }
 
   best = sizes.find_min_by(size => size) else never
@@ -94,7 +95,7 @@ fn arrange(catalog: Catalog, jobs: [JobId], job_limit: Int, levels: Levels) -> L
   pieces = suggestions[best].flat_map(part => arrange(catalog, part, job_limit, levels - 1))
   split = merging.merge(catalog, pieces, job_limit)
   if is_within_limit {
-    shorter(catalog, [fit.thoroughly(catalog, jobs, names)], split)
+    shorter(catalog, [refining.refine(catalog, Batch(jobs), names)], split)
   } else {
     split
   }

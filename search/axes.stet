@@ -23,6 +23,15 @@ pub fn unnamed(catalog: Catalog, jobs: [JobId]) -> List<NameId> {
   independent(catalog, jobs, others, beside: named).filter(name => not named.has(name))
 }
 
+// Returns the axes to sort jobs by. The named ones come last, so that neighbors seldom agree on
+// those.
+pub fn for_sorting(catalog: Catalog, jobs: [JobId]) -> List<NameId> {
+  proved require catalog.has_jobs(jobs)
+
+  named = candidates(catalog, jobs).filter(name => catalog.named_ids.has(name))
+  unnamed(catalog, jobs) + named
+}
+
 // A job that lacks some axes would go into each combination that agrees with it on the rest. So if
 // there's one, this adds the names that every job has, which may keep it apart.
 pub fn widened(catalog: Catalog, jobs: [JobId], names: [NameId]) -> List<NameId> {

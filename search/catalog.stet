@@ -225,6 +225,16 @@ pub fn Catalog.select(self, job: JobId, names: [NameId]) -> Entry {
   names.filter_map(name => @lookup(job, name))
 }
 
+// Sorts jobs by their values for these names.
+pub fn Catalog.sorted_along(self, jobs: [JobId], names: [NameId]) -> List<JobId> {
+  proved require @has_jobs(jobs)
+  claim @has_jobs(result)
+
+  var keyed = List<(Entry, JobId)>()
+  for job in jobs { keyed.push((@select(job, names), job)) }
+  keyed.sorted().map(((_, job)) => job)
+}
+
 // Returns a column for each name that some of the jobs have, in order.
 pub fn Catalog.columns(self, jobs: [JobId]) -> List<Column> {
   proved require @has_jobs(jobs)

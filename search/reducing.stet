@@ -5,9 +5,9 @@ import ./blocks
 import ./catalog { Catalog }
 import ./draft { Draft, are_in, shorter }
 import ./fit { Batch }
+import ./packing
 import ./pairing
 import ./pouring
-import ./recutting
 import ./refining
 import ./rows
 
@@ -20,7 +20,7 @@ pub fn reduce(catalog: Catalog, drafts: [Draft], job_limit: Int, most: Size) -> 
   claim are_in(result, catalog)
 
   as_found = squeezed(catalog, drafts, job_limit, most)
-  afresh = squeezed(catalog, recutting.recut(catalog, drafts, job_limit), job_limit, most)
+  afresh = squeezed(catalog, packing.by_family(catalog, drafts, job_limit), job_limit, most)
   var best = shorter(catalog, as_found, afresh)
   if blocks.for_all_jobs(catalog, job_limit, most) is some(cut) {
     best = shorter(catalog, best, squeezed(catalog, cut, job_limit, most))

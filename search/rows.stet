@@ -1,16 +1,16 @@
-// Cuts a grid with lookalikes on an axis so that no entry has to name that axis.
+// Divides a grid with lookalikes on an axis so that no entry has to name that axis.
 //
 // A row is the jobs that differ only on the axes with lookalikes. A matrix that takes the same part
 // of some rows can exclude whatever it lacks by the other axes. The lookalikes all go in such
-// matrices, and whatever jobs those leave can be cut anywhere.
+// matrices, and whatever jobs those leave can be packed in any way.
 
 import ./axes
 import ./catalog { Catalog, JobId, NameId }
 import ./draft { Draft, are_in }
 import ./fit { Batch }
 import ./lookalikes
+import ./packing
 import ./partitions { Partition }
-import ./recutting
 
 // A matrix that takes the first `width` jobs from each of `height` rows.
 data Shape { width: Size, height: Height }
@@ -26,7 +26,7 @@ pub fn for_all_jobs(catalog: Catalog, job_limit: Int, most: Size) -> List<Draft>
   if not catalog.has_lookalikes { return none }
 
   jobs = catalog.all_jobs()
-  names = recutting.axis_order(catalog, jobs)
+  names = axes.for_sorting(catalog, jobs)
   with_any = lookalikes.names_with_any(catalog, jobs)
   row_axes = names.filter(name => with_any.has(name))
   if row_axes.is_empty() { return none }
@@ -43,7 +43,7 @@ pub fn for_all_jobs(catalog: Catalog, job_limit: Int, most: Size) -> List<Draft>
   shapes = try widest_shapes(rows.size, max(least_width, 1), row.size, job_limit, spare_room)
   drafts = filled(catalog, rows, shapes)
   placed = Set.of(drafts.flat_map(draft => draft.jobs()))
-  drafts + recutting.cut(catalog, jobs.filter(job => not placed.has(job)), job_limit)
+  drafts + packing.pack(catalog, jobs.filter(job => not placed.has(job)), job_limit)
 }
 
 // Returns the rows in order, each with its lookalikes first. It leaves out any that are shorter
@@ -59,7 +59,7 @@ fn longest_rows(
   claim partitions.is_in(result, catalog)
 
   clear = names.filter(name => not row_axes.has(name))
-  sorted = recutting.along(catalog, jobs, clear + row_axes)
+  sorted = catalog.sorted_along(jobs, clear + row_axes)
   rows = partitions.grouped(sorted, sorted.map(job => catalog.select(job, clear)))
   longest = rows.map(row => row.size).max()
   var found = Partition()

@@ -11,7 +11,7 @@ import ./fit { Batch }
 import ./last_try
 import ./merging
 import ./partitions
-import ./reducing
+import ./fewer/reducing
 import ./refining
 
 // Splitting off a few jobs at a time could take as many levels as there are jobs. Below this
@@ -41,15 +41,7 @@ pub fn Proposal.matrices(self) -> List<Matrix> { to_matrices(@catalog, @drafts) 
 
 // Searches on for a way to give the same jobs with no more than this many matrices.
 pub fn Proposal.reduced_to(self, most: Size) -> List<Matrix> {
-  var best = reducing.reduce(@catalog, @drafts, @job_limit, most)
-
-  // The search is greedy, so it sometimes does better with less room.
-  fewest = @catalog.jobs.size.ceil_div(@job_limit)
-  if fewest < most {
-    best = shorter(@catalog, best, reducing.reduce(@catalog, @drafts, @job_limit, fewest))
-  }
-
-  to_matrices(@catalog, best)
+  to_matrices(@catalog, reducing.reduce(@catalog, @drafts, @job_limit, most))
 }
 
 fn to_matrices(catalog: Catalog, drafts: [Draft]) -> List<Matrix> {

@@ -4,13 +4,13 @@
 // of some rows can exclude whatever it lacks by the other axes. The lookalikes all go in such
 // matrices, and whatever jobs those leave can be packed in any way.
 
-import ./axes
-import ./catalog { Catalog, JobId, NameId }
-import ./draft { Draft, are_in }
-import ./fit { Batch }
-import ./lookalikes
+import ../axes
+import ../catalog { Catalog, JobId, NameId }
+import ../draft { Draft, are_in }
+import ../fit { Batch }
+import ../lookalikes
 import ./packing
-import ./partitions { Partition }
+import ../partitions { Partition }
 
 // A matrix that takes the first `width` jobs from each of `height` rows.
 data Shape { width: Size, height: Height }

@@ -1,8 +1,8 @@
 // Joins matrices in pairs although that lengthens the text, starting with those that add the least.
 
-import ./catalog { Catalog, JobId, TextSize }
-import ./draft { Draft, are_in }
-import ./joining
+import ../catalog { Catalog, JobId, TextSize }
+import ../draft { Draft, are_in }
+import ../joining
 
 // Each matrix is tried with only a few of those after it, so that the work doesn't grow with their
 // square. It gets more partners while there are fewer pairs than this in all.

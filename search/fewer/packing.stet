@@ -1,12 +1,12 @@
 // Packs jobs into matrices that are filled to the limit. That leaves less to be poured into the
 // others, which matters where a listed job would cost a matrix its axes.
 
-import ./axes
-import ./catalog { Catalog, JobId }
-import ./draft { Draft, are_in }
-import ./joining
-import ./lookalikes
-import ./partitions { Partition }
+import ../axes
+import ../catalog { Catalog, JobId }
+import ../draft { Draft, are_in }
+import ../joining
+import ../lookalikes
+import ../partitions { Partition }
 
 // Sorts the jobs along their axes, and starts a new matrix wherever the limit falls.
 pub fn pack(catalog: Catalog, jobs: [JobId], job_limit: Int) -> List<Draft> {

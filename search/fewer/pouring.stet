@@ -1,8 +1,8 @@
 // Gets rid of whole matrices by spreading their jobs over the room that the others have left.
 
-import ./catalog { Catalog, JobId }
-import ./draft { Draft, are_in }
-import ./joining
+import ../catalog { Catalog, JobId }
+import ../draft { Draft, are_in }
+import ../joining
 
 // Returns at most `most` drafts, which have the same jobs if that many can hold them. The fullest
 // are kept, and those that take the others' jobs most cheaply are filled first.

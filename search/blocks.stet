@@ -9,9 +9,9 @@ import ./draft { Draft, are_in }
 import ./fit { Batch }
 import ./partitions { Partition }
 
-// Blocks are sized as if they were full, so a sparser grid would leave most of their room unused.
-// There are no more cuts than combinations, so this also bounds the work.
-const max_combinations_per_job = 2.0
+// Blocks are sized as if they were full, so a grid is only cut if this share of its combinations
+// are jobs. There are no more cuts than combinations, so this also bounds the work.
+const least_fullness = 0.5
 
 // How many values each piece of an axis has, though the last may have fewer.
 type Width = Int where it >= 1
@@ -35,7 +35,7 @@ pub fn for_all_jobs(catalog: Catalog, job_limit: Int, most: Int = Int.max_value(
   jobs = catalog.all_jobs()
   names = axes.guess(catalog, jobs)
   whole = fit.on_axes(catalog, Batch(jobs), names)
-  grids = if whole.axes.is_empty() { layers(catalog, jobs, names) } else { [whole] }
+  grids = if whole.axes.is_empty() { subgrids(catalog, jobs, names) } else { [whole] }
   var drafts = List<Draft>()
   for grid in grids {
     blocks = try divide(catalog, grid, job_limit, most / grids.size)
@@ -47,12 +47,12 @@ pub fn for_all_jobs(catalog: Catalog, job_limit: Int, most: Int = Int.max_value(
 
 // A grid may have more axes than the caller named, or one with a section's name. Then each choice
 // of their values needs its own matrices.
-fn layers(catalog: Catalog, jobs: [JobId], names: [NameId]) -> List<Draft> {
+fn subgrids(catalog: Catalog, jobs: [JobId], names: [NameId]) -> List<Draft> {
   proved require catalog.has_jobs(jobs)
   claim are_in(result, catalog)
 
   off_axes = jobs.map(job => catalog.jobs[job].filter(id => not names.has(catalog.name_of(id))))
-  partitions.grouped(jobs, off_axes).map(layer => fit.on_axes(catalog, Batch(layer), names))
+  partitions.grouped(jobs, off_axes).map(part => fit.on_axes(catalog, Batch(part), names))
 }
 
 // Divides the grid's combinations by the shortest cut into at most `most` blocks, if there's one.
@@ -73,7 +73,7 @@ pub fn divide(
   }
 
   pieces = grid.combined.map(job => catalog.jobs[job].filter_map(id => copy piece_of.get(id)))
-  partitions.grouped(grid.combined, pieces) + partitions.cut_up(grid.listed, job_limit)
+  partitions.grouped(grid.combined, pieces) + partitions.in_chunks(grid.listed, job_limit)
 }
 
 // Guesses how many more bytes the grid would take in blocks than it does whole.
@@ -90,7 +90,7 @@ fn shortest_cut(catalog: Catalog, grid: Draft, job_limit: Int, most: Int) -> Cut
 
   var combinations = 1.0
   for values in grid.axes { combinations *= F64(values.size) }
-  if combinations > max_combinations_per_job * F64(grid.combined.size) { return none }
+  if F64(grid.combined.size) < least_fullness * combinations { return none }
 
   var cuts: List<Cut> = [Cut { room: job_limit }]
   for done, values in grid.axes {

@@ -10,7 +10,7 @@ import ./grid { Cell, Grid, Mark, Pattern }
 const max_default_trials = 3
 
 // Additions whose order doesn't matter. Settings with the same condition on the axes share one.
-type Layer { by_condition: Map<Entry, Entry> = Map() }
+type AdditionSet { by_condition: Map<Entry, Entry> = Map() }
 
 // Returns additions that give each of the jobs its settings in these columns. Each job has to be at
 // the cell with the same index, and all other cells have to be excluded.
@@ -25,7 +25,9 @@ pub fn additions(
   proved require cells.size == jobs.size, every cell in cells { 0 <= cell < grid.size }
   claim catalog.has_entries(result)
 
-  var defaults = Layer {}, overrides = Layer {}, marks = List.filled(grid.size, Mark.free)
+  var defaults = AdditionSet {}
+  var overrides = AdditionSet {}
+  var marks = List.filled(grid.size, Mark.free)
   for column in columns {
     invariant marks.size == grid.size and are_labeled_from(marks, catalog)
     invariant defaults.is_in(catalog) and overrides.is_in(catalog)
@@ -68,7 +70,7 @@ fn marks_for_default(marks: [Mark], id: SettingId) -> List<Mark> {
 }
 
 // Returns the values that are worth trying as the default, with the bytes that their patterns add.
-fn Layer.costliest_values(
+fn AdditionSet.costliest_values(
   self,
   catalog: Catalog,
   patterns: [Pattern],
@@ -85,7 +87,7 @@ fn Layer.costliest_values(
   sizes.into_list().sorted_by(((_, size)) => -size).first_items(max_default_trials).list()
 }
 
-fn Layer.added_size(self, catalog: Catalog, pattern: Pattern) -> TextSize {
+fn AdditionSet.added_size(self, catalog: Catalog, pattern: Pattern) -> TextSize {
   proved require is_in(pattern, catalog)
 
   is_shared = @by_condition.has(pattern.settings)
@@ -93,7 +95,7 @@ fn Layer.added_size(self, catalog: Catalog, pattern: Pattern) -> TextSize {
   condition_size + catalog.size_in_entry(pattern.label)
 }
 
-fn Layer.add(edit self, patterns: [Pattern]) {
+fn AdditionSet.add(edit self, patterns: [Pattern]) {
   claim every catalog: Catalog {
     if (old self).is_in(catalog) and are_in(patterns, catalog) { @is_in(catalog) }
   }
@@ -103,7 +105,7 @@ fn Layer.add(edit self, patterns: [Pattern]) {
   }
 }
 
-fn Layer.entries(self) -> List<Entry> {
+fn AdditionSet.entries(self) -> List<Entry> {
   claim every catalog: Catalog {
     if @is_in(catalog) { catalog.has_entries(result) }
   }
@@ -111,7 +113,7 @@ fn Layer.entries(self) -> List<Entry> {
   @by_condition.keys().sorted().map(condition => condition + @by_condition[condition])
 }
 
-spec fn Layer.is_in(self, catalog: Catalog) -> Bool {
+spec fn AdditionSet.is_in(self, catalog: Catalog) -> Bool {
   every condition, settings in @by_condition {
     catalog.has_settings(condition) and catalog.has_settings(settings)
   }

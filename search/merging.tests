@@ -1,7 +1,7 @@
-import ./fit
 import ../model/canonical
 import ../model/matrix { Matrix }
 import ../model/samples { axes, jobs }
+import ./fit
 
 // Starts with a matrix for each job.
 fn merged(lines: [Str], job_limit: Int) -> List<Matrix> {

@@ -27,9 +27,9 @@ pub fn suggest(
   prove is_in(by_names, catalog)
   var found: List<Partition> = [[whole.combined, whole.listed], by_names]
   found.append(each_against_the_rest(by_names))
-  if catalog.has_named_axes() { found.append(into_layers(catalog, jobs)) }
+  if catalog.has_named_axes() { found.append(apart_on_named_axes(catalog, jobs)) }
   prove are_in(found, catalog)
-  if jobs.size > job_limit { found.push(cut_up(jobs, job_limit)) }
+  if jobs.size > job_limit { found.push(in_chunks(jobs, job_limit)) }
   prove if jobs.size > job_limit { is_divided(found[found.size - 1]) }
 
   for name in dividing_names(catalog, jobs) {
@@ -53,8 +53,8 @@ pub fn suggest(
   distinct.filter(partition => partition.size > 1)
 }
 
-// Cuts the jobs into groups that fit the limit, in order.
-pub fn cut_up(jobs: [JobId], job_limit: Int) -> Partition {
+// Divides the jobs into groups that fit the limit, in order.
+pub fn in_chunks(jobs: [JobId], job_limit: Int) -> Partition {
   require job_limit >= 1
   claim every group in result {
     every job in group { jobs.has(job) }
@@ -69,7 +69,7 @@ pub fn cut_up(jobs: [JobId], job_limit: Int) -> Partition {
 // may take several other names at once to part them. So this divides the jobs by all of those, and
 // also deals out those that agree in turn. The jobs that lack a named axis are a group of their
 // own.
-fn into_layers(catalog: Catalog, jobs: [JobId]) -> List<Partition> {
+fn apart_on_named_axes(catalog: Catalog, jobs: [JobId]) -> List<Partition> {
   proved require catalog.has_jobs(jobs)
   claim are_in(result, catalog)
 

@@ -1,5 +1,10 @@
 // Looks for short matrices that give the wanted jobs, by splitting them for as long as that helps
 // or the job limit requires it.
+//
+// partitions.stet and blocks.stet suggest the splits, and fit.stet weighs each part as one matrix.
+// A part that's split no further gets its matrix from refining.stet, and merging.stet then joins
+// any that are shorter together. If the caller allows fewer matrices, fewer/reducing.stet goes on
+// from there.
 
 import ../model/canonical { Job }
 import ../model/matrix { Matrix }
@@ -15,7 +20,7 @@ import ./fewer/reducing
 import ./refining
 
 // Splitting off a few jobs at a time could take as many levels as there are jobs. Below this
-// level, jobs are only cut up to fit the limit.
+// level, jobs are only divided into chunks that fit the limit.
 const max_levels = 16
 
 type Levels = Int where 0 <= it <= max_levels
@@ -33,7 +38,10 @@ pub fn propose(wanted: [Job], job_limit: Int, named_axes: [Text] = []) -> Propos
   var drafts = arrange(catalog, catalog.all_jobs(), job_limit, max_levels)
 
   // The search goes by guesses, and a full grid must never be longer than its blocks.
-  if blocks.for_all_jobs(catalog, job_limit) is some(cut) { drafts = shorter(catalog, drafts, cut) }
+  if blocks.for_all_jobs(catalog, job_limit) is some(in_blocks) {
+    drafts = shorter(catalog, drafts, in_blocks)
+  }
+
   Proposal { catalog, drafts, job_limit }
 }
 
@@ -62,7 +70,7 @@ fn arrange(catalog: Catalog, jobs: [JobId], job_limit: Int, levels: Levels) -> L
   claim are_in(result, catalog)
 
   if levels == 0 {
-    return partitions.cut_up(jobs, job_limit).map(part => fit.quickly(catalog, part))
+    return partitions.in_chunks(jobs, job_limit).map(part => fit.quickly(catalog, part))
   }
 
   names = axes.guess(catalog, jobs)

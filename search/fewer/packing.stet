@@ -14,7 +14,7 @@ pub fn pack(catalog: Catalog, jobs: [JobId], job_limit: Int) -> List<Draft> {
   claim are_in(result, catalog)
 
   sorted = catalog.sorted_along(jobs, axes.for_sorting(catalog, jobs))
-  partitions.cut_up(sorted, job_limit).map(part => joining.forced(catalog, [], part))
+  partitions.in_chunks(sorted, job_limit).map(part => joining.forced(catalog, [], part))
 }
 
 // Takes drafts for all of the catalog's jobs, and packs each family of those jobs by itself.

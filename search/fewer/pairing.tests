@@ -1,6 +1,6 @@
-import ../fit
 import ../../model/canonical
 import ../../model/samples { grids }
+import ../fit
 
 // Starts with a matrix for each grid, and returns how many jobs each of those that are left has.
 fn job_counts(lines: [Str], job_limit: Int, most: Size) -> List<Int> {

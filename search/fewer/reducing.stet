@@ -15,10 +15,10 @@ import ../blocks
 import ../catalog { Catalog }
 import ../draft { Draft, are_in, shorter }
 import ../fit { Batch }
+import ../refining
 import ./packing
 import ./pairing
 import ./pouring
-import ../refining
 import ./rows
 
 // Refining is slow, so it's only done for this many of the longest matrices.

@@ -9,8 +9,8 @@ import ../catalog { Catalog, JobId, NameId }
 import ../draft { Draft, are_in }
 import ../fit { Batch }
 import ../lookalikes
-import ./packing
 import ../partitions { Partition }
+import ./packing
 
 // A matrix that takes the first `width` jobs from each of `height` rows.
 data Shape { width: Size, height: Height }

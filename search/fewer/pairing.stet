@@ -80,7 +80,7 @@ fn cheapest_first(
 
       tried += 1
       cost = costs.get_or_insert_by((keys[first], keys[second]), () => {
-        joined = joining.forced(catalog, [draft, partner])
+        joined = joining.forced(catalog, [copy draft, copy partner])
         joined.size(catalog) - draft.size(catalog) - partner.size(catalog)
       })
 

@@ -1,6 +1,5 @@
-// Short ways to write jobs and matrices in tests, and to see them as a service would.
+// Short ways to write jobs and matrices in tests.
 import random
-import unicode
 import ./matrix { Matrix, Settings, Value }
 
 // Reads settings such as "os=linux node=20 lint=true".
@@ -30,6 +29,16 @@ pub fn axes(line: Str) -> Map<Text, List<Value>> {
 // Returns the jobs of a full grid for each line of axes.
 pub fn grids(lines: [Str]) -> List<Settings> {
   lines.flat_map(line => Matrix { axes: axes(line) }.expand())
+}
+
+// Returns 45 builds of a Python package. The only lookalikes are arm64 and ARM64.
+pub fn wheels() -> List<Settings> {
+  pythons = "python=cp39,cp310,cp311,cp312,cp313"
+  grids([
+    "{pythons} os=ubuntu arch=x86_64,i686,aarch64,s390x",
+    "{pythons} os=macos arch=x86_64,arm64",
+    "{pythons} os=windows arch=AMD64,x86,ARM64",
+  ])
 }
 
 // Returns an axis such as "a=0,1,2".
@@ -71,23 +80,7 @@ fn value(word: Str) -> Value {
   if word == "true" or word == "false" { :bool(word == "true") } else { :text(word) }
 }
 
-// Returns the jobs of a service that sees each value in this way.
-pub fn as_run(matrices: [Matrix], see: fn(Value) -> Value) -> List<Settings> {
-  matrices.flat_map(one => {
-    var seen = Matrix {
-      exclude: all_as_seen(one.exclude, see),
-      include: all_as_seen(one.include, see),
-    }
-
-    for name, values in one.axes { seen.axes[name] = values.map(see) }
-    seen.expand()
-  })
-}
-
+// Replaces each of the entries' values.
 pub fn all_as_seen(entries: [Settings], see: fn(Value) -> Value) -> List<Settings> {
   entries.map(entry => Map.of(entry.entry_list(), each => (each.key, see(each.value))))
-}
-
-pub fn in_upper_case(value: Value) -> Value {
-  if value is :text(text) { :text(unicode.upper(text)) } else { value }
 }

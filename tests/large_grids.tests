@@ -1,7 +1,7 @@
 // Tries grids that are over the limit, and so have to be cut.
 import jobmatrix { Matrix, MatrixCount, Settings, Value }
 import random
-import ./answers { checked_text, text_of }
+import ./answers { checked_text, combination_count, text_of }
 import ../model/samples { axes, grids, job, jobs, numbers }
 
 // Returns a matrix with these axes, and one more value on `node`.
@@ -61,7 +61,7 @@ const odd_values: List<Value> = [
   :text("a-value-that-is-long-enough-to-change-which-axis-is-best-cut"),
 ]
 
-fn random_grid(edit rng: random.Rng) -> Matrix {
+fn grid_with_long_axes(edit rng: random.Rng) -> Matrix {
   var grid = Matrix {}
   axis_count = 1 + rng.below(3)
   for name in ["a", "longer_name", "c"].first_items(axis_count) {
@@ -93,7 +93,7 @@ fn even_cuts(grid: Matrix, limit: Int) -> List<List<Matrix>> {
         strips = cut([grid], first, count)
         for other_count in 1..=second_values.size {
           blocks = cut(strips, second, other_count)
-          if blocks.all(block => job_count(block) <= limit) {
+          if blocks.all(block => combination_count(block) <= limit) {
             found.push(blocks)
             break
           }
@@ -105,19 +105,13 @@ fn even_cuts(grid: Matrix, limit: Int) -> List<List<Matrix>> {
   found
 }
 
-fn job_count(grid: Matrix) -> Int {
-  var count = 1
-  for _, values in grid.axes { count *= values.size }
-  count
-}
-
 type Limit = Int where 1 <= it <= 40
 
 test "a full grid is never longer than an even cut of one or two axes" (limit: Limit, seed: u64) {
   var rng = random.new(seed)
-  grid = random_grid(edit rng)
+  grid = grid_with_long_axes(edit rng)
   cuts = even_cuts(grid, limit)
-  most = job_count(grid).ceil_div(limit) + [0, 0, 1, 3, 1000][rng.below(5)]
+  most = combination_count(grid).ceil_div(limit) + [0, 0, 1, 3, 1000][rng.below(5)]
   names = if rng.below(2) == 0 { grid.axes.keys() } else { [] }
   text = jobmatrix.write(
     grid.expand(),
@@ -136,14 +130,14 @@ test "that holds if one of its axes isn't named, or has a section's name" (
   seed: u64,
 ) {
   var rng = random.new(seed)
-  grid = random_grid(edit rng)
+  grid = grid_with_long_axes(edit rng)
   (name, names) = [("db", grid.axes.keys()), ("include", List<Text>())][rng.below(2)]
-  layers = ["my", "pg"].map(value => Matrix { ..grid, include: [job("{name}={value}")] })
-  wanted = jobmatrix.expand(layers)
+  subgrids = ["my", "pg"].map(value => Matrix { ..grid, include: [job("{name}={value}")] })
+  wanted = jobmatrix.expand(subgrids)
   for axis, values in grid.axes {
     for count in 1..=values.size {
-      blocks = cut(layers, axis, count)
-      if blocks.any(block => job_count(block) > limit) { continue }
+      blocks = cut(subgrids, axis, count)
+      if blocks.any(block => combination_count(block) > limit) { continue }
 
       choice = [MatrixCount.unlimited, :at_most(blocks.size)][rng.below(2)]
       expect jobmatrix.write(wanted, limit, choice, names).size <= text_of(blocks).size
@@ -186,7 +180,7 @@ test "a lookalike doesn't make a drawn grid half as long again as a plain value 
     line = ["os=linux,windows", "db=my,pg os=linux,macos,windows"][rng.below(2)]
     nodes = numbers("node", 2 + rng.below(5), from: 20)
     row_count = (2 + rng.below(4)) * (limit / (axes(nodes)["node"].size + 1))
-    shard_count = row_count / job_count(Matrix { axes: axes(line) })
+    shard_count = row_count / combination_count(Matrix { axes: axes(line) })
     additions = jobs(["os=windows shell=pwsh", "timeout=10"].first_items(rng.below(3)))
     is_named = rng.below(2) == 0
     sizes = ["latest", [expression, "20"][rng.below(2)]].map(node => {

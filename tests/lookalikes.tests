@@ -1,7 +1,8 @@
 // Lookalikes should lengthen the text only where an entry would have to name one.
 import jobmatrix { Matrix, Settings, Value }
 import random
-import ../model/samples { axes, job, jobs }
+import ./answers { as_run, expect_runs, in_upper_case }
+import ../model/samples { axes, job, jobs, wheels }
 
 const big_runner = `${{ vars.BIG_RUNNER }}`
 
@@ -40,7 +41,7 @@ test "an expression leaves an axis that an entry names" {
     expect not (has_expression and (matrix.exclude + matrix.include).any(entry => entry.has("os")))
   }
 
-  run = samples.as_run(matrices, value => if value == :text(big_runner) {
+  run = as_run(matrices, value => if value == :text(big_runner) {
     :text("macos-14")
   } else {
     copy value
@@ -51,16 +52,8 @@ test "an expression leaves an axis that an entry names" {
 }
 
 test "arm64 and ARM64 cost no more than a matrix for each system" {
-  wheels = [
-    "os=ubuntu arch=x86_64,i686,aarch64,s390x",
-    "os=macos arch=x86_64,arm64",
-    "os=windows arch=AMD64,x86,ARM64",
-  ].flat_map(line => Matrix { axes: axes("python=cp39,cp310,cp311,cp312,cp313 {line}") }.expand())
-  expect jobmatrix.write(wheels).size <= 303
-
-  run = samples.as_run(jobmatrix.plan(wheels), value => samples.in_upper_case(value))
-  wanted = samples.all_as_seen(wheels, value => samples.in_upper_case(value))
-  expect run.size == 45 and wanted.all(each => run.has(each))
+  expect wheels().size == 45 and jobmatrix.write(wheels()).size <= 303
+  expect_runs(jobmatrix.plan(wheels()), wheels(), value => in_upper_case(value))
 }
 
 test "a stray job with a lookalike doesn't split a grid" {
@@ -86,7 +79,7 @@ const choices: List<Value> = [
   :text(`${{ b }}`),
 ]
 
-fn random_grid(edit rng: random.Rng) -> Matrix {
+fn small_grid_of_lookalikes(edit rng: random.Rng) -> Matrix {
   var grid = Matrix {}
   for name in ["a", "b", "c", "d"].first_items(1 + rng.below(4)) {
     var values = copy choices
@@ -99,14 +92,14 @@ fn random_grid(edit rng: random.Rng) -> Matrix {
 
 test "a full grid within the limit is one matrix of axes, whatever its values" (seed: u64) {
   var rng = random.new(seed)
-  grid = random_grid(edit rng)
+  grid = small_grid_of_lookalikes(edit rng)
   wanted = grid.expand()
   expect jobmatrix.plan(wanted, each(wanted.size, 256)).size == 1
   expect jobmatrix.write(wanted).size == jobmatrix.to_yaml(grid).size
 }
 
 test "entries that name only other axes don't split a grid either" (seed: u64) {
-  var rng = random.new(seed), grid = random_grid(edit rng)
+  var rng = random.new(seed), grid = small_grid_of_lookalikes(edit rng)
   grid.axes["x"] = [:int(1), :int(2), :int(3)]
   grid.axes["y"] = [:int(1), :int(2)]
   grid.exclude = [job("x=1 y=1")]
@@ -116,7 +109,7 @@ test "entries that name only other axes don't split a grid either" (seed: u64) {
 
 test "a stray job costs no more than a matrix of its own, whatever it looks like" (seed: u64) {
   var rng = random.new(seed), stray = Matrix {}
-  grid = random_grid(edit rng)
+  grid = small_grid_of_lookalikes(edit rng)
   for name, _ in grid.axes {
     spelling = if rng.below(4) == 0 { name.upper_ascii() } else { copy name }
     stray.axes[spelling] = [choices[rng.below(choices.size)]]

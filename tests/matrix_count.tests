@@ -1,7 +1,7 @@
 // Tries the choice of how many matrices there may be.
 import jobmatrix { MatrixCount, Problem, Settings }
-import ./answers { checked_text }
-import ../model/samples { all_as_seen, as_run, grids, in_upper_case, job, jobs, numbers }
+import ./answers { checked_text, expect_runs, in_upper_case }
+import ../model/samples { grids, job, jobs, numbers, wheels }
 
 fn nine_jobs() -> List<Settings> {
   grids(["os=ubuntu-latest node=16,18,20,22,24", "os=macos-latest,windows-latest node=22,24"])
@@ -61,23 +61,13 @@ test "the jobs of one matrix are spread over the room in the others" {
   expect text.count("matrix:") == 79 and text.size <= 17_000
 }
 
-fn wheels() -> List<Settings> {
-  pythons = "python=cp39,cp310,cp311,cp312,cp313"
-  grids([
-    "{pythons} os=ubuntu arch=x86_64,i686,aarch64,s390x",
-    "{pythons} os=macos arch=x86_64,arm64",
-    "{pythons} os=windows arch=AMD64,x86,ARM64",
-  ])
-}
-
 test "arm64 and ARM64 are listed if they have to share a matrix" {
   (most, size) = each((2, 400), (1, 1_000))
   text = checked_text(wheels(), :at_most(most))
   expect text.count("matrix:") == most and text.size <= size
 
-  run = as_run(jobmatrix.plan(wheels(), matrices: :at_most(most)), value => in_upper_case(value))
-  wanted = all_as_seen(wheels(), value => in_upper_case(value))
-  expect run.size == 45 and wanted.all(each => run.has(each))
+  matrices = jobmatrix.plan(wheels(), matrices: :at_most(most))
+  expect_runs(matrices, wheels(), value => in_upper_case(value))
 }
 
 test "an odd job costs a grid only the jobs that it could be confused with" {

@@ -1,6 +1,6 @@
 // A service may read a text as a number, so no entry may have to tell the two apart.
 import jobmatrix { Matrix, Settings, Value }
-import ./answers { checked_text }
+import ./answers { checked_text, expect_runs }
 import ../model/samples { axes }
 
 // Returns a grid that has the text beside other masks, except on linux.
@@ -81,8 +81,5 @@ test "a service that reads a text as the number that it spells runs the wanted j
   text = spelling.of(number)
   wanted = masks([value, :int(-1), :int(-2)], text)
   matrices = jobmatrix.plan(wanted, matrices: each(:unlimited, :fewest))
-  run = samples.as_run(matrices, given => if given == :text(text) { value } else { given })
-  seen = samples.all_as_seen(wanted, given => if given == :text(text) { value } else { given })
-  expect run.size == seen.size
-  expect seen.all(job => run.count(other => other == job) == seen.count(other => other == job))
+  expect_runs(matrices, wanted, given => if given == :text(text) { value } else { given })
 }

@@ -1,12 +1,12 @@
 // Tries the rules in NOTES.md on generated lists of jobs.
 import fnv
-import jobmatrix { Matrix, MatrixCount, Settings, Value }
+import jobmatrix { Matrix, Settings, Value }
 import random
 import unicode
-import ./answers { text_of }
+import ./answers { checked_plan, expect_axes, text_of }
 import ../model/canonical
 import ../model/faults
-import ../model/samples { chains, shuffled }
+import ../model/samples { chains }
 import ../model/verify
 import ../search/search
 
@@ -94,8 +94,6 @@ test "drawn lists of texts get no longer on the whole, with or without the fewes
   expect texts.size <= 38_501
 }
 
-fn combination_count(matrix: Matrix) -> Int { Matrix { axes: matrix.axes }.expand().size }
-
 fn random_matrix(edit rng: random.Rng) -> Matrix {
   var matrix = Matrix {}
   for name in ["a", "b", "c", "d"].first_items(2 + rng.below(3)) {
@@ -151,43 +149,4 @@ fn expect_rules_on(jobs: [Settings], limit: Int, axes: [Text], seed: u64) {
     expect verify.is_exact(matrices, jobs, limit)
     for matrix in matrices { expect_axes(matrix, axes) }
   }
-}
-
-fn checked_plan(
-  jobs: [Settings],
-  limit: Int,
-  count: MatrixCount,
-  axes: [Text],
-  seed: u64,
-) -> List<Matrix> {
-  matrices = jobmatrix.plan(jobs, limit, count, axes)
-  run = matrices.flat_map(matrix => matrix.expand())
-  expect jobs.all(job => run.count(other => other == job) == 1)
-  expect run.all(job => jobs.has(job))
-  expect matrices.all(matrix => 1 <= matrix.expand().size <= limit)
-  expect matrices.all(matrix => combination_count(matrix) <= 32 * matrix.expand().size)
-  for matrix in matrices { expect_axes(matrix, axes) }
-
-  text = jobmatrix.write(shuffled(jobs, seed), limit, count, axes)
-  expect text == text_of(matrices)
-  expect text.size <= plain_list(run, limit).size
-  matrices
-}
-
-fn expect_axes(matrix: Matrix, axes: [Text]) {
-  if axes.is_empty() { return }
-
-  expect matrix.axes.is_empty() or matrix.axes.keys() == axes
-  for name, values in matrix.axes {
-    expect values.map(value => canonical.Setting(name, value)).is_sorted()
-  }
-
-  for entry in matrix.exclude + matrix.include {
-    others = entry.keys().filter(name => not axes.has(name))
-    expect entry.keys() == axes.filter(name => entry.has(name)) + others.sorted()
-  }
-}
-
-fn plain_list(jobs: [Settings], limit: Int) -> Text {
-  text_of(jobs.chunks(limit).map(part => Matrix { include: part }))
 }

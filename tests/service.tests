@@ -1,6 +1,7 @@
 // Tries what a service asks of a matrix beyond the jobs that it gives, and the order of its axes.
 import jobmatrix { Matrix, Settings, Value }
 import random
+import ./answers { expect_runs, in_upper_case }
 import ../model/canonical
 import ../model/samples
 import ../model/verify
@@ -66,27 +67,19 @@ fn as_seen(value: Value, results: [Row]) -> Value {
   lookalikes[row][0]
 }
 
-// Expects a service that sees each value in this way to run the jobs.
-fn expect_runs(jobs: [Settings], see: fn(Value) -> Value) {
-  // `plan` would hide a slip in the search behind a plain list.
+// Returns `plan`'s matrices, and checks the search's own, since `plan` would hide a slip in those
+// behind a plain list.
+fn searched(jobs: [Settings]) -> List<Matrix> {
   expect verify.is_exact(search.propose(canonical.distinct_jobs(jobs), 256).matrices(), jobs, 256)
-
-  run = samples.as_run(jobmatrix.plan(jobs), see)
-
-  // Jobs that the service can't tell apart still run once each.
-  wanted = samples.all_as_seen(jobs, see)
-  expect run.size == wanted.size
-  expect wanted.all(job => run.count(other => other == job) == wanted.count(other => other == job))
+  jobmatrix.plan(jobs)
 }
 
 test "a service runs the wanted jobs, whichever one value each expression turns out to be" (
   seed: u64,
   results: [Row; 2],
 ) {
-  expect_runs(
-    random_jobs(seed, lookalikes.flatten() + expressions),
-    value => as_seen(value, results),
-  )
+  wanted = random_jobs(seed, lookalikes.flatten() + expressions)
+  expect_runs(searched(wanted), wanted, value => as_seen(value, results))
 }
 
 test "an exclusion names only axes, and only their values" (seed: u64) {
@@ -152,5 +145,5 @@ test "an exclusion of ẞ doesn't remove the jobs of ß" {
 test "a service that compares in upper case tells the jobs of σ from those of ς" {
   wanted = Matrix { axes: samples.axes("a=σ,ς,x b=1,2,3 c=p,q"), exclude: [samples.job("a=σ b=1")] }
   expect wanted.expand().size == 16
-  expect_runs(wanted.expand(), value => samples.in_upper_case(value))
+  expect_runs(searched(wanted.expand()), wanted.expand(), value => in_upper_case(value))
 }

@@ -1,10 +1,10 @@
 // Each test expands matrices that a person might write, and expects to get them back.
 import jobmatrix { Matrix }
+import ./answers { text_of }
 import ../model/samples { axes, job, jobs }
 
 fn expect_recovered(matrices: [Matrix]) {
-  expect jobmatrix.write(matrices.flat_map(matrix => matrix.expand()))
-    == matrices.map(matrix => jobmatrix.to_yaml(matrix)).join("---\n")
+  expect jobmatrix.write(jobmatrix.expand(matrices)) == text_of(matrices)
 }
 
 test "all combinations need only axes" {

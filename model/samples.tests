@@ -41,6 +41,11 @@ pub fn wheels() -> List<Settings> {
   ])
 }
 
+// These 3,000 jobs need 12 matrices, with little room to spare.
+pub fn large_grid() -> List<Settings> {
+  grids(["{numbers("a", 20)} {numbers("b", 30)} {numbers("c", 5)}"])
+}
+
 // Returns an axis such as "a=0,1,2".
 pub fn numbers(name: Str, count: Int, from: Int = 0) -> Text {
   "{name}={List.filled_by(count, i => "{from + i}").join(",")}"

@@ -54,6 +54,11 @@ pub fn text_of(matrices: [Matrix]) -> Text {
   matrices.map(matrix => jobmatrix.to_yaml(matrix)).join("---\n")
 }
 
+// Counts the matrices of the answer that are plain lists.
+pub fn plain_count(wanted: [Settings], count: MatrixCount) -> Int {
+  jobmatrix.plan(wanted, matrices: count).count(one => one.axes.is_empty())
+}
+
 pub fn combination_count(matrix: Matrix) -> Int {
   var count = 1
   for _, values in matrix.axes { count *= values.size }

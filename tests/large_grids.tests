@@ -2,29 +2,7 @@
 import jobmatrix { Matrix, MatrixCount, Settings, Value }
 import random
 import ./answers { checked_text, combination_count, text_of }
-import ../model/samples { axes, grids, job, jobs, numbers }
-
-// Returns a matrix with these axes, and one more value on `node`.
-fn with_node(line: Str, shard_count: Int, node: Str) -> Matrix {
-  var matrix = Matrix { axes: axes("{line} {numbers("shard", shard_count, from: 1)}") }
-  matrix.axes["node"].push(:text(node))
-  matrix
-}
-
-const expression = `${{ vars.NODE }}`
-
-test "an expression doesn't get a full grid's jobs listed" {
-  wanted = with_node("node=18,20,22,24 os=linux,windows", 51, expression).expand()
-  names = each(List<Text>(), ["os", "node", "shard"])
-  text = checked_text(wanted, each(:fewest, :at_most(2)), names)
-  expect text.count("matrix:") == 2 and text.size <= 550
-}
-
-test "two lookalikes don't get a full grid's jobs listed" {
-  wanted = with_node("db=mysql,pg,sqlite node=18,20,22,lts os=linux,macos", 25, "20").expand()
-  text = checked_text(wanted, :fewest)
-  expect text.count("matrix:") == 3 and text.size <= 534
-}
+import ../model/samples { axes, grids, job, numbers }
 
 fn square(side: Int) -> List<Settings> {
   grids(["{numbers("a", side, from: 1)} {numbers("b", side, from: 1)}"])
@@ -157,80 +135,4 @@ test "two long axes are cut even if the list has other jobs, or lacks one" {
   }
 
   expect jobmatrix.write(jobmatrix.expand(blocks), 25).size <= text_of(blocks).size
-}
-
-// ## Lookalikes where no even cut gives the fewest matrices
-
-test "an expression doesn't get jobs listed beside settings that the axes determine" {
-  var matrix =
-    with_node("db=mysql,pg,sqlite node=18,20,22,24 os=linux,macos,windows", 22, expression)
-  matrix.include = jobs(["os=windows shell=pwsh", "db=pg port=5432"])
-  text = checked_text(matrix.expand(), :fewest, each(List<Text>(), ["os", "node", "db", "shard"]))
-  expect text.count("matrix:") == 4 and text.size <= 4_000
-}
-
-// Each grid nearly fills its matrices, but has room to keep all values of `node` together. The
-// search is a heuristic, so the grids are drawn from one seed.
-test "a lookalike doesn't make a drawn grid half as long again as a plain value does" {
-  set_time_limit(120s)
-
-  limit = 64
-  var rng = random.new(1)
-  for _ in 0..40 {
-    line = ["os=linux,windows", "db=my,pg os=linux,macos,windows"][rng.below(2)]
-    nodes = numbers("node", 2 + rng.below(5), from: 20)
-    row_count = (2 + rng.below(4)) * (limit / (axes(nodes)["node"].size + 1))
-    shard_count = row_count / combination_count(Matrix { axes: axes(line) })
-    additions = jobs(["os=windows shell=pwsh", "timeout=10"].first_items(rng.below(3)))
-    is_named = rng.below(2) == 0
-    sizes = ["latest", [expression, "20"][rng.below(2)]].map(node => {
-      matrix = Matrix { ..with_node("{line} {nodes}", shard_count, node), include: additions }
-      names = if is_named { matrix.axes.keys() } else { [] }
-      jobmatrix.write(matrix.expand(), limit, :fewest, names).size
-    })
-
-    expect 2 * sizes[1] <= 3 * sizes[0]
-  }
-}
-
-// Matrices with all values of `node` would leave too much room unused, or none for the lint job.
-test "an expression shares its matrices with only some values, if that's the way to fit" {
-  (line, shard_count, odd) = each(
-    ("node=18,20 os=linux,windows", 213, List<Settings>()),
-    (
-      "db=my,pg node=18,20,22,24 os=linux,macos,windows",
-      23,
-      jobs(["db=pg node=18 os=linux shard=lint"]),
-    ),
-  )
-
-  matrix = with_node(line, shard_count, expression)
-  expect checked_text(matrix.expand() + odd, :fewest, matrix.axes.keys()).size <= 3_000
-}
-
-test "lookalikes on two axes don't get a full grid's jobs listed" {
-  line = "db=mysql,pg,MYSQL node=18,20,22,24 os=linux,macos,windows"
-  wanted = with_node(line, 11, expression).expand()
-  expect wanted.size == 495
-
-  text = checked_text(wanted, :fewest)
-  expect text.count("matrix:") == 2 and not text.contains("include:") and text.size <= 386
-}
-
-// README.md gives this as a list that's many times longer with the fewest matrices.
-test "a setting that depends on an axis with an expression is short only with a matrix to spare" {
-  var matrix = Matrix {
-    axes: axes(
-      "db=mysql,pg,sqlite node=18,20,22 os=linux,macos,windows {numbers("shard", 12, from: 1)}"
-    ),
-    include: [job("os=linux shell=bash")],
-  }
-
-  matrix.axes["os"].push(:text(`${{ vars.RUNNER }}`))
-  expect matrix.expand().size == 432
-
-  (count, matrix_count, size) =
-    each((MatrixCount.unlimited, 3, 401), (:at_most(3), 3, 401), (:fewest, 2, 9_347))
-  text = checked_text(matrix.expand(), count)
-  expect text.count("matrix:") == matrix_count and text.size <= size
 }

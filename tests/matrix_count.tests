@@ -1,7 +1,7 @@
 // Tries the choice of how many matrices there may be.
-import jobmatrix { MatrixCount, Problem, Settings }
-import ./answers { checked_text, expect_runs, in_upper_case }
-import ../model/samples { grids, job, jobs, numbers, wheels }
+import jobmatrix { Problem, Settings }
+import ./answers { checked_text, plain_count }
+import ../model/samples { grids, job, jobs, large_grid, numbers, wheels }
 
 fn nine_jobs() -> List<Settings> {
   grids(["os=ubuntu-latest node=16,18,20,22,24", "os=macos-latest,windows-latest node=22,24"])
@@ -61,15 +61,6 @@ test "the jobs of one matrix are spread over the room in the others" {
   expect text.count("matrix:") == 79 and text.size <= 17_000
 }
 
-test "arm64 and ARM64 are listed if they have to share a matrix" {
-  (most, size) = each((2, 400), (1, 1_000))
-  text = checked_text(wheels(), :at_most(most))
-  expect text.count("matrix:") == most and text.size <= size
-
-  matrices = jobmatrix.plan(wheels(), matrices: :at_most(most))
-  expect_runs(matrices, wheels(), value => in_upper_case(value))
-}
-
 test "an odd job costs a grid only the jobs that it could be confused with" {
   grid = grids(["db=my,pg node=18,20,22,24 os=linux,mac,windows task=test"])
   (odd, listed) = each(
@@ -96,26 +87,6 @@ test "the matrices that are joined are those that it costs the least to join" {
   matrices = jobmatrix.plan(wheels() + [lint], matrices: :at_most(3))
   expect matrices.has(jobmatrix.plan([lint])[0])
   expect checked_text(wheels() + [lint], :at_most(3)).size <= 360
-}
-
-// These 3,000 jobs need 12 matrices, with little room to spare.
-fn large_grid() -> List<Settings> {
-  grids(["{numbers("a", 20)} {numbers("b", 30)} {numbers("c", 5)}"])
-}
-
-fn plain_count(wanted: [Settings], count: MatrixCount) -> Int {
-  jobmatrix.plan(wanted, matrices: count).count(one => one.axes.is_empty())
-}
-
-test "an expression in a large grid costs no more than one matrix its axes" {
-  var wanted = large_grid() + grids(["a=20 {numbers("b", 12)} {numbers("c", 5)}"])
-  for edit each in wanted {
-    if each["c"] == :int(0) { each["c"] = :text(`${{ vars.c }}`) }
-  }
-
-  expect jobmatrix.plan(wanted).size > 12
-  expect plain_count(wanted, :fewest) <= 1
-  expect checked_text(wanted, :fewest).size <= 12_000
 }
 
 // Their matrix also has to list 184 jobs of the grid. A plain list has 79,255 bytes.

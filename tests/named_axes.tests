@@ -48,18 +48,6 @@ test "a job that would go into any combination leaves a plain list, with the nam
     ]
 }
 
-test "an expression on an axis that entries would name leaves a plain list" {
-  var wanted = grids(["db=pg,sqlite node=20,22,24 os=big,macos-14,windows-2022"])
-  wanted.retain(each => each["os"] != :text("macos-14") or each["node"] != :int(20))
-  for edit each in wanted {
-    if each["os"] == :text("big") { each["os"] = :text(`${{ vars.BIG_RUNNER }}`) }
-  }
-
-  text = checked_text(wanted, :at_most(1), ["os", "node", "db"])
-  expect text.size == 795 and text.starts_with("matrix:\n  include:\n")
-  expect text.contains(`{os: macos-14, node: 22, db: pg}`)
-}
-
 test "a job that lacks the axes gets a matrix without them" {
   text = checked_text(with_lint(), :unlimited, ["os", "node"])
   expect text.size == 82
@@ -151,9 +139,4 @@ test "a matrix has the axes where a plain list would be just as long" {
   text = checked_text(wanted, :unlimited, ["a"])
   expect text.size == jobmatrix.to_yaml(jobmatrix.Matrix { include: wanted }).size
   expect text.starts_with("matrix:\n  a: [2, 33]\n")
-}
-
-test "with a limit of one job, each matrix has the named axes, and the matrices are sorted" {
-  expect jobmatrix.write(jobs(["os=linux node=22", "os=linux node=20"]), 1, axes: ["os", "node"])
-    == "matrix:\n  os: [linux]\n  node: [20]\n---\nmatrix:\n  os: [linux]\n  node: [22]\n"
 }

@@ -54,11 +54,6 @@ test "any other character, or any other beginning, still needs quotes" {
     == "matrix:\n" + `  size: ["-1x", ".5x", "16é", "2 cores", 4xlarge, "8:slim"]` + "\n"
 }
 
-test "numbers still come before texts" {
-  expect jobmatrix.write(jobs(["node=20", "node=18.x", "node=lts/iron", "node=8"]))
-    == "matrix:\n  node: [8, 20, 18.x, lts/iron]\n"
-}
-
 test "a matrix that the caller built has bare texts too" {
   matrix = Matrix { axes: axes("4k=2160p,1080p"), include: [job("4k=720p 8bit=true")] }
   expect jobmatrix.to_yaml(matrix)

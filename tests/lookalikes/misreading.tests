@@ -1,11 +1,12 @@
-// Tries what a service asks of a matrix beyond the jobs that it gives, and the order of its axes.
+// A service that ignores case and type, and evaluates expressions, still has to run the wanted
+// jobs.
 import jobmatrix { Matrix, Settings, Value }
 import random
-import ./answers { expect_runs, in_upper_case }
-import ../model/canonical
-import ../model/samples
-import ../model/verify
-import ../search/search
+import ../answers { expect_runs, in_upper_case }
+import ../../model/canonical
+import ../../model/samples
+import ../../model/verify
+import ../../search/search
 
 // Values in the same row are equal to a service that ignores case and type.
 const lookalikes: List<List<Value>> = [
@@ -92,33 +93,6 @@ test "an exclusion names only axes, and only their values" (seed: u64) {
   }
 }
 
-test "axes are in order of their bytes, and values go from Bools to numbers to texts" {
-  values: List<Value> = [
-    :text("b"),
-    :int(10),
-    :text("B2"),
-    :bool(true),
-    :int(-5),
-    :bool(false),
-    :int(9),
-  ]
-  matrix = Matrix { axes: Map.of_pairs([("a", values), ("Z", [Value.int(2), :int(1)].list())]) }
-  expect jobmatrix.write(matrix.expand())
-    == "matrix:\n  Z: [1, 2]\n  a: [false, true, -5, 9, 10, B2, b]\n"
-}
-
-test "an expression is written as it's given" {
-  job: Settings = Map.of_pairs([("os", Value.text(`${{ inputs.os }}`))])
-  expect jobmatrix.write([job]).contains(`["${{ inputs.os }}"]`)
-}
-
-test "an expression that could give a list goes on an axis like any other" {
-  var matrix = Matrix { axes: samples.axes("node=20,22 os=macos-14") }
-  matrix.axes["os"].push(:text(`${{ fromJSON(vars.RUNNER) }}`))
-  expect jobmatrix.write(matrix.expand())
-    == "matrix:\n  node: [20, 22]\n" + `  os: ["${{ fromJSON(vars.RUNNER) }}", macos-14]` + "\n"
-}
-
 test "an exclusion of one value doesn't remove the job of an expression with that result" {
   expression = Value.text(`${{ inputs.os }}`)
   var wanted = Matrix { axes: samples.axes("db=a,b node=18,20,22 os=linux,mac") }
@@ -146,4 +120,16 @@ test "a service that compares in upper case tells the jobs of σ from those of �
   wanted = Matrix { axes: samples.axes("a=σ,ς,x b=1,2,3 c=p,q"), exclude: [samples.job("a=σ b=1")] }
   expect wanted.expand().size == 16
   expect_runs(searched(wanted.expand()), wanted.expand(), value => in_upper_case(value))
+}
+
+test "an expression is written as it's given" {
+  job: Settings = Map.of_pairs([("os", Value.text(`${{ inputs.os }}`))])
+  expect jobmatrix.write([job]).contains(`["${{ inputs.os }}"]`)
+}
+
+test "an expression that could give a list goes on an axis like any other" {
+  var matrix = Matrix { axes: samples.axes("node=20,22 os=macos-14") }
+  matrix.axes["os"].push(:text(`${{ fromJSON(vars.RUNNER) }}`))
+  expect jobmatrix.write(matrix.expand())
+    == "matrix:\n  node: [20, 22]\n" + `  os: ["${{ fromJSON(vars.RUNNER) }}", macos-14]` + "\n"
 }

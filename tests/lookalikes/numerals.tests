@@ -1,7 +1,7 @@
 // A service may read a text as a number, so no entry may have to tell the two apart.
 import jobmatrix { Matrix, Settings, Value }
-import ./answers { checked_text, expect_runs }
-import ../model/samples { axes }
+import ../answers { checked_text, expect_runs }
+import ../../model/samples { axes }
 
 // Returns a grid that has the text beside other masks, except on linux.
 fn masks(others: [Value], text: Str) -> List<Settings> {

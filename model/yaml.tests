@@ -39,7 +39,7 @@ test string {
   "a\nb"         => `"a\u000ab"`
 }
 
-test "a text that begins with a digit needs no quotes for that" {
+test "a text that begins with a digit is bare if it's no number or date" {
   text = each(
     "20.x 32bit 7z 3.13t 3.14-dev 3fa9c1d 1/2 1+ 1-2 1_a",
     "1.75.0 1.2. 1..2 1.2.3e4 1e 1e+ 1e_ 1e3a 1e3.0 1e3e4 1e+-3 1f 1.inf",
@@ -50,7 +50,7 @@ test "a text that begins with a digit needs no quotes for that" {
   for word in text.words() { expect string(word) == word }
 }
 
-test "a text that a reader would take for a number or a date keeps its quotes" {
+test "a text that a reader would take for a number or a date has quotes" {
   text = each(
     "0 20 010 089 1_000 1_ {"9".repeat(400)}",
     "3. 3.10 22.04 1_0.0_1 1._ 1e3 1E3 1234e56 1e999 0e0 1.e3 1.5e-3 1e+3",

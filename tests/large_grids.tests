@@ -103,7 +103,7 @@ test "a full grid is never longer than an even cut of one or two axes" (limit: L
 }
 
 // Such an axis has to be cut into single values, which are then additions.
-test "that holds if one of its axes isn't named, or has a section's name" (
+test "a full grid with an unnamed axis, or one named include, is never longer than an even cut" (
   limit: Limit,
   seed: u64,
 ) {

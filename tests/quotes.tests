@@ -19,7 +19,7 @@ test "versions that end in x are bare" {
     ]
 }
 
-test "exclusions and additions are bare too, with both choices" {
+test "texts that begin with a digit are bare in exclusions and additions, with both choices" {
   wanted = grids([
     "arch=64bit os=linux python=3.13t,3.14-dev,pypy3.10",
     "arch=32bit,64bit os=windows python=3.13t,3.14-dev,pypy3.10 zip=7z",
@@ -49,18 +49,18 @@ test "names that begin with a digit are bare" {
     == "matrix:\n  2fa: [false, true]\n  3d: [canvas, webgl]\n"
 }
 
-test "any other character, or any other beginning, still needs quotes" {
+test "a text has quotes if it has a space, a colon or an accent, or begins with a sign or a dot" {
   expect jobmatrix.write(each_with("size", ["2 cores", "4xlarge", "8:slim", "16é", "-1x", ".5x"]))
     == "matrix:\n" + `  size: ["-1x", ".5x", "16é", "2 cores", 4xlarge, "8:slim"]` + "\n"
 }
 
-test "a matrix that the caller built has bare texts too" {
+test "texts that begin with a digit are bare in a matrix that the caller built" {
   matrix = Matrix { axes: axes("4k=2160p,1080p"), include: [job("4k=720p 8bit=true")] }
   expect jobmatrix.to_yaml(matrix)
     == "matrix:\n  4k: [2160p, 1080p]\n  include:\n    - \{4k: 720p, 8bit: true}\n"
 }
 
-test "texts that are spelled like numbers or dates keep their quotes beside bare ones" {
+test "texts that are spelled like numbers or dates have quotes, even beside bare ones" {
   expect jobmatrix.write(each_with("v", ["3.10", "3.13t", "20", "20.x", "1234e56", "2027-01-09"]))
     == "matrix:\n" + `  v: ["1234e56", "20", 20.x, "2027-01-09", "3.10", 3.13t]` + "\n"
 }

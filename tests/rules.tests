@@ -65,7 +65,7 @@ test "the rules hold for flags that are each set in one job" {
 
 // A new text can rename a caller's jobs, so the hash should change only on purpose. Even then, the
 // texts shouldn't get longer on the whole.
-test "without choices, drawn lists keep their texts" {
+test "without choices, 300 drawn lists have the texts whose hash is pinned here" {
   var rng = random.new(1), texts = ""
   for _ in 0..300 {
     var jobs = List<Settings>()
@@ -78,7 +78,7 @@ test "without choices, drawn lists keep their texts" {
   expect fnv.hash_32(texts) == 2996284813
 }
 
-test "drawn lists of texts get no longer on the whole, with or without the fewest matrices" {
+test "100 drawn lists of texts stay within a total length, with or without the fewest matrices" {
   words: List<Text> = ["x86_64", "pypy3.10", "e3", "No", "-1x", ".5", "+1", "_1", "é1", "a 1", ""]
   var rng = random.new(2), texts = ""
   for _ in 0..100 {

@@ -102,7 +102,7 @@ test "a full grid within the limit is one matrix of axes, whatever its values" (
   expect jobmatrix.write(wanted).size == jobmatrix.to_yaml(grid).size
 }
 
-test "entries that name only other axes don't split a grid either" (seed: u64) {
+test "lookalikes don't split a grid whose entries name only other axes" (seed: u64) {
   var rng = random.new(seed), grid = small_grid_of_lookalikes(edit rng)
   grid.axes["x"] = [:int(1), :int(2), :int(3)]
   grid.axes["y"] = [:int(1), :int(2)]

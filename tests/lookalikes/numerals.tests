@@ -28,7 +28,7 @@ test "keeping 0b1 from 1 takes only one more matrix" {
   expect checked_text(masks([:int(1), :int(2), :int(3)], "0b1"), :unlimited).size <= 142
 }
 
-test "a text that isn't the same number can still be excluded, and two texts are compared as texts" {
+test "a text can be excluded beside a number that it doesn't spell, or beside another text" {
   (other, text) = each(
     (Value.int(1), "0b"),
     (:int(2), "0b2"),

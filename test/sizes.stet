@@ -1,9 +1,7 @@
-// Times the lists in README.md's table, and fails if one takes far longer than the table says. It
-// also fails if one is written as a plain list, which is what a bug in the search would lead to,
-// or if the grid with two long axes is longer than its blocks.
-// With the argument "fewest", it also times each list with the fewest matrices.
+// Plans each list in README.md's table once, and fails if that takes far longer than the table says
+// or the answer is too long. With the argument "fewest", it also times the fewest matrices.
 
-import jobmatrix { Matrix, Settings, Value }
+import jobmatrix { Matrix, MatrixCount, Settings, Value }
 import random
 
 // These leave room for a slow or busy machine.
@@ -15,51 +13,87 @@ const least_time_allowed = 2s
 const fewest_slowdown_allowed = 3
 const timing_noise = 10ms
 
+table Sample | title: Str                                 | usual_time: Duration {
+  small_grid | "256 jobs in a grid"                       | 1ms
+  large_grid | "100,000 jobs in a grid"                   | 3s
+  expression | "99,000 jobs in a grid with an expression" | 3s
+  long_axes  | "65,536 jobs on two long axes"             | 1s
+  flags_10   | "200 jobs with 10 random flags"            | 100ms
+  flags_20   | "200 jobs with 20 random flags"            | 1s
+  flags_40   | "200 jobs with 40 random flags"            | 4s
+  flags_100  | "200 jobs with 100 random flags"           | 10s
+  scattered  | "10,000 jobs with 8 random settings"       | 9s
+  upgrades   | "16,000 upgrades"                          | 1s
+  own_flags  | "8,000 jobs with a flag each"              | 1s
+}
+
+// The bytes that the grid with two long axes takes in blocks of 16 by 16.
+const long_axes_size = 43_644
+
+data Answer { matrices: List<Matrix>, took: Duration }
+
 fn main() -> u8 {
-  results = [
-    is_as_usual("256 jobs in a grid", grid(4, 4), 1ms),
-    is_as_usual("100,000 jobs in a grid", grid(5, 10), 3s),
-    is_as_usual("65,536 jobs on two long axes", square(256), 1s),
-    is_as_usual("99,000 of those, with an expression", with_expression(grid(5, 10)), 3s),
-    is_as_usual("200 jobs with 10 random flags", drawn(200, 10, 2), 100ms),
-    is_as_usual("200 jobs with 20 random flags", drawn(200, 20, 2), 1s),
-    is_as_usual("200 jobs with 40 random flags", drawn(200, 40, 2), 4s),
-    is_as_usual("200 jobs with 100 random flags", drawn(200, 100, 2), 10s),
-    is_as_usual("10,000 jobs with 8 random settings", drawn(10_000, 8, 5), 9s),
-    is_as_usual("16,000 upgrades", upgrades(8_000), 1s),
-    is_as_usual("8,000 jobs with a flag each", own_flags(8_000), 1s),
-    is_short("65,536 jobs on two long axes", square(256), 43_644),
-  ]
+  tries_fewest = Env.args().any(arg => arg == "fewest")
+  var is_ok = true
+  for sample in Sample.all {
+    Console.print(sample.title)
+    jobs = sample.jobs()
+    answer = timed_plan(jobs, :unlimited)
+    if not is_as_usual(answer, sample.usual_time) { is_ok = false }
+    if sample == :long_axes and not is_short(answer, long_axes_size) { is_ok = false }
+    if tries_fewest and not is_nearly_as_quick(timed_plan(jobs, :fewest), answer) { is_ok = false }
+  }
 
-  if results.has(false) { 1 } else { 0 }
+  if is_ok { 0 } else { 1 }
 }
 
-fn is_as_usual(title: Str, jobs: [Settings], usual_time: Duration) -> Bool {
+fn timed_plan(jobs: [Settings], count: MatrixCount) -> Answer {
   start = Clock.monotonic()
-  matrices = jobmatrix.plan(jobs)
-  took = Clock.monotonic() - start
-
-  has_axes = matrices.any(matrix => not matrix.axes.is_empty())
-  Console.print("{title}: {took}{if has_axes { "" } else { ", as a plain list" }}")
-  has_axes
-    and took <= max(usual_time * slowdown_allowed, least_time_allowed)
-    and (Env.args().is_empty() or is_quick_with_fewest(jobs, took))
+  matrices = jobmatrix.plan(jobs, matrices: count)
+  Answer { matrices, took: Clock.monotonic() - start }
 }
 
-fn is_quick_with_fewest(jobs: [Settings], time_without: Duration) -> Bool {
-  start = Clock.monotonic()
-  matrices = jobmatrix.plan(jobs, matrices: :fewest)
-  took = Clock.monotonic() - start
+// ## The checks, which each print what they found
 
-  Console.print("  with the fewest matrices: {took}")
-  matrices.any(matrix => not matrix.axes.is_empty())
-    and took <= time_without * fewest_slowdown_allowed + timing_noise
+fn is_as_usual(answer: Answer, usual_time: Duration) -> Bool {
+  Console.print("  {answer.took}")
+  has_axes(answer) and answer.took <= max(usual_time * slowdown_allowed, least_time_allowed)
 }
 
-fn is_short(title: Str, jobs: [Settings], most_bytes: Int) -> Bool {
-  size = jobmatrix.write(jobs).size
-  Console.print("{title}: {size} bytes")
+fn is_nearly_as_quick(fewest: Answer, unlimited: Answer) -> Bool {
+  Console.print("  {fewest.took} with the fewest matrices")
+  has_axes(fewest) and fewest.took <= unlimited.took * fewest_slowdown_allowed + timing_noise
+}
+
+// A bug in the search would lead to a plain list, which could well be quick.
+fn has_axes(answer: Answer) -> Bool {
+  is_plain = answer.matrices.all(matrix => matrix.axes.is_empty())
+  if is_plain { Console.print("  as a plain list") }
+  not is_plain
+}
+
+fn is_short(answer: Answer, most_bytes: Int) -> Bool {
+  size = answer.matrices.map(matrix => jobmatrix.to_yaml(matrix)).join("---\n").size
+  Console.print("  {size} bytes")
   size <= most_bytes
+}
+
+// ## The lists
+
+fn Sample.jobs(self) -> List<Settings> {
+  match self {
+    :small_grid => grid(4, 4)
+    :large_grid => grid(5, 10)
+    :expression => with_expression(grid(5, 10))
+    :long_axes => square(256)
+    :flags_10 => drawn(200, 10, 2)
+    :flags_20 => drawn(200, 20, 2)
+    :flags_40 => drawn(200, 40, 2)
+    :flags_100 => drawn(200, 100, 2)
+    :scattered => drawn(10_000, 8, 5)
+    :upgrades => upgrades(8_000)
+    :own_flags => own_flags(8_000)
+  }
 }
 
 fn square(side: Int) -> List<Settings> {

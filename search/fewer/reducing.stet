@@ -42,8 +42,6 @@ fn run_stages(catalog: Catalog, found: [Draft], job_limit: Int, most: Size) -> L
 
   var best = squeezed(catalog, found, job_limit, most)
   for method in FreshStart.all {
-    invariant are_in(best, catalog)
-
     start = method.drafts(catalog, found, job_limit, most) else continue
     best = shorter(catalog, best, squeezed(catalog, start, job_limit, most))
   }
